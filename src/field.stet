@@ -1,0 +1,72 @@
+// The papers of a field and the citations among them, as the editor supplied them.
+import unicode
+import ./sheet { Mistake }
+
+pub data Paper { id: Text, year: Int, authors: Text = "", title: Text = "" }
+
+// Both ends are positions in a Field's papers.
+pub data Citation { citing: Size, cited: Size }
+
+// Both lists are sorted, so nothing that's worked out from a Field can depend on the order of the
+// rows in the files.
+pub type Field {
+  pub readonly papers: List<Paper>,        // By year and then by id, the order that settles ties.
+  pub readonly citations: List<Citation>,  // With no repeats, and no paper that cites itself.
+  positions: Map<Text, Size>,
+}
+
+// Returns a field with the papers in this CSV text, and no citations yet.
+pub fn read_papers(text: Str) -> Field {
+  var keyed = List<(Text, Paper)>(), lines = Map<Text, Int>()
+  sheet.each_row(text, ["id", "year"], ["authors", "title"], row => {
+    paper = read_paper(row)
+    key = id_key(paper.id)
+    if lines.get(key) is some(first) {
+      fail Mistake { line: row.line, message: "the id \"{paper.id}\" is also on line {first}" }
+    }
+
+    lines[key] = row.line
+    keyed.push((key, paper))
+  })
+
+  keyed.sort_by(((key, paper)) => (paper.year, key[..]))
+  var field = Field { papers: [], citations: [], positions: Map() }
+  for (key, paper) in take keyed {
+    field.positions[key] = field.papers.size
+    field.papers.push(paper)
+  }
+
+  field
+}
+
+fn read_paper(row: sheet.Row) -> Paper {
+  [id, year_text, authors, title] = row.cells else panic("four columns were asked for")
+  if id.is_empty() { fail Mistake { line: row.line, message: "the id is empty" } }
+  year = year_text.to_int()
+    else fail Mistake { line: row.line, message: "the year \"{year_text}\" isn't a whole number" }
+  Paper { id, year, authors, title }
+}
+
+// Sets the field's citations to those in this CSV text.
+pub fn Field.read_citations(edit self, text: Str) {
+  var citations = List<Citation>()
+  sheet.each_row(text, ["citing", "cited"], [], row => {
+    citing = @listed_paper(row.cells[0], row.line)
+    cited = @listed_paper(row.cells[1], row.line)
+    if citing != cited { citations.push(Citation { citing, cited }) }
+  })
+
+  citations.sort_by(citation => (citation.citing, citation.cited))
+  citations.dedup()
+  @citations = citations
+}
+
+fn Field.listed_paper(self, id: Str, line: Int) -> Size {
+  @find(id) else fail Mistake { line, message: "\"{id}\" isn't among the papers" }
+}
+
+// Returns the position of the paper that has this id.
+pub fn Field.find(self, id: Str) -> Size? { @positions.get(id_key(id)) }
+
+// Ids are often DOIs, which different sources write in different cases.
+fn id_key(id: Str) -> Text { unicode.name_key(id) }

@@ -1,0 +1,38 @@
+fn mistake_in(papers: Str, citations: Str = "citing,cited") -> Text {
+  var field = read_papers(papers) catch e { return "papers {e.line}: {e.message}" }
+  field.read_citations(citations) catch e { return "citations {e.line}: {e.message}" }
+  "no mistake"
+}
+
+test "papers are sorted by year, and then by id whatever its case" {
+  field = read_papers("id,year\nC,1990\nz,987\nb,1990\n")
+  expect field.papers.map(paper => copy paper.id) == ["z", "b", "C"]
+  expect field.find(" c") == 2
+  expect field.find("d") is none
+}
+
+test "a spreadsheet's export is read as it is" {
+  field = read_papers("\u{feff}Title,Notes, Year ,ID\r\n\"Fog, again\",x, 1990 ,a\r\n,,,\r\n\r\n")
+  expect field.papers == [Paper { id: "a", year: 1990, title: "Fog, again" }]
+}
+
+test "a repeated citation counts once, and a paper's citation of itself not at all" {
+  var field = read_papers("id,year\na,1\nb,2\nc,3")
+  field.read_citations("cited,citing\na,c\na,b\nb,b\nA,C")
+  expect field.citations == [Citation { citing: 1, cited: 0 }, Citation { citing: 2, cited: 0 }]
+}
+
+test "a mistake is reported with its line" {
+  expect mistake_in("") == "papers 1: there's no column named id"
+  expect mistake_in("id,date\na,1") == "papers 1: there's no column named year"
+  expect mistake_in("id,year,ID") == "papers 1: more than one column is named id"
+  expect mistake_in("id,year\n,1") == "papers 2: the id is empty"
+  expect mistake_in("id,year\n\na,1990b") == `papers 3: the year "1990b" isn't a whole number`
+  expect mistake_in("id,year\na,1\nA,2") == `papers 3: the id "A" is also on line 2`
+  expect mistake_in("id,year\na,1,2")
+    == "papers 2: a row has a different number of cells than the header"
+  expect mistake_in("id,year\na,1", "citing,cited\na,b")
+    == `citations 2: "b" isn't among the papers`
+  expect mistake_in("id,year\na,1", "citing,cited\nb,a")
+    == `citations 2: "b" isn't among the papers`
+}

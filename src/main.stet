@@ -1,0 +1,57 @@
+// The command itself: its options, its files and its exit codes.
+import cli
+import io
+import system
+import ./field { Field }
+import ./sheet
+
+// Finds the chain of papers that carries the most citation routes through a field.
+data Options {
+  papers: cli.File,     // CSV with the columns id, year and, if you like, authors and title
+  citations: cli.File,  // CSV with the columns citing and cited
+}
+
+Options is cli.Cli { papers as "PAPERS", citations as "CITATIONS" }
+
+// The ways that a run can fail. Each one holds the message for the user.
+type Failure = mistake(Text) | read_failed(Text) | write_failed(Text)
+
+fn read_text(file: cli.File) -> Text {
+  io.read_text(file.path()) catch e { fail Failure.read_failed(e.unquoted()) }
+}
+
+fn mistake_in(file: cli.File, mistake: sheet.Mistake) -> Failure {
+  :mistake("{file.text()}: line {mistake.line}: {mistake.message}")
+}
+
+fn read_field(options: Options) -> Field {
+  papers = read_text(options.papers)
+  citations = read_text(options.citations)
+  var supplied = field.read_papers(papers) catch e { fail mistake_in(options.papers, e) }
+  supplied.read_citations(citations) catch e { fail mistake_in(options.citations, e) }
+  supplied
+}
+
+fn run(options: Options) {
+  supplied = read_field(options)
+  text = "{supplied.papers.size} papers, {supplied.citations.size} citations\n"
+  io.with_stdout(add => add(text)) catch e { fail Failure.write_failed(e.unquoted()) }
+}
+
+// Prints the message on standard error, with any control characters escaped, and returns the code.
+fn report_error(exit_code: u8, message: Str) -> u8 {
+  io.report(exit_code, "mainline: {system.unquoted_line(message)}")
+}
+
+fn main() -> u8 {
+  options = cli.read<Options>("mainline") catch e { return cli.report(e) }
+  run(options) catch failure {
+    return match failure {
+      :mistake(message) => report_error(1, message)
+      :read_failed(message) => report_error(2, message)
+      :write_failed(message) => report_error(3, message)
+    }
+  }
+
+  0
+}
