@@ -1,0 +1,47 @@
+// Fields for the other tests to work on.
+import ./field { Field }
+
+// Few papers and fewer years, so that circles, ties and citations of later papers are common.
+pub const paper_count = 9
+pub type PaperNumber = Int where 0 <= it < paper_count
+pub type SampleYear = Int where 2000 <= it <= 2003
+
+pub data Sample {
+  years: [SampleYear; paper_count],
+  citations: List<(PaperNumber, PaperNumber)>,
+  may_have_circles: Bool,  // Otherwise a long list of citations would nearly always be one group.
+}
+
+pub fn Sample.field(self) -> Field {
+  var papers = List<Text>(), citations = List<Text>()
+  for number, year in @years { papers.push("p{number},{year}") }
+  for (a, b) in @citations {
+    citations.push(if @may_have_circles { "p{a}>p{b}" } else { "p{min(a, b)}>p{max(a, b)}" })
+  }
+
+  field_of(papers.join(" "), citations.join(" "))
+}
+
+// Takes papers as "a,1990 b,1991 c,1992", and routes as "a>b>c", in which b cites a and c cites b.
+pub fn field_of(papers: Str, routes: Str) -> Field {
+  var citations = "cited,citing\n"
+  for route in routes.words() {
+    ids = route.split('>').list()
+    for at in 1..ids.size { citations.add("{ids[at - 1]},{ids[at]}\n") }
+  }
+
+  var result = field.read_papers("id,year\n{papers.words().list().join("\n")}")
+  result.read_citations(citations)
+  result
+}
+
+// Returns a row of diamonds, each of which doubles the number of routes.
+pub fn diamonds(count: Int) -> Field {
+  var papers = "m0,0", routes = ""
+  for at in 0..count {
+    papers.add(" a{at},{2 * at + 1} b{at},{2 * at + 1} m{at + 1},{2 * at + 2}")
+    routes.add(" m{at}>a{at}>m{at + 1} m{at}>b{at}>m{at + 1}")
+  }
+
+  field_of(papers, routes)
+}
