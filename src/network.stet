@@ -26,6 +26,8 @@ pub fn Node.is_group(self) -> Bool { @papers.size > 1 }
 pub fn Node.rank(self) -> Size { @papers[0] }
 
 // A paper that has no citations either way is on no route.
+pub fn Node.is_isolated(self) -> Bool { @earlier.is_empty() and @later.is_empty() }
+
 pub fn Node.starts_routes(self) -> Bool { @earlier.is_empty() and not @later.is_empty() }
 
 pub fn Network.of(field: Field) -> Network {

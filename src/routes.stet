@@ -1,0 +1,132 @@
+// Counts routes. A route follows links from an earliest node, which cites nothing, to a latest one,
+// which nothing cites.
+import big { Nat }
+import ./network { Network }
+
+// The number of ways to reach this node from an earliest one.
+pub spec fn ways_in(network: Network, node: Int) -> Int {
+  decreases (node, 1, 0)
+
+  if not 0 <= node < network.nodes.size { return 0 }
+  links = network.nodes[node].earlier.size
+  if links == 0 { 1 } else { ways_in_by(network, node, links) }
+}
+
+// Those of them that use one of the node's first `links` links.
+spec fn ways_in_by(network: Network, node: Int, links: Int) -> Int {
+  require 0 <= node < network.nodes.size, 0 <= links <= network.nodes[node].earlier.size
+  decreases (node, 0, links)
+
+  if links == 0 { return 0 }
+  ways_in_by(network, node, links - 1) + ways_in(network, network.nodes[node].earlier[links - 1])
+}
+
+// The number of ways to go on from this node to a latest one.
+pub spec fn ways_on(network: Network, node: Int) -> Int {
+  decreases (network.nodes.size - node, 1, 0)
+
+  if not 0 <= node < network.nodes.size { return 0 }
+  links = network.nodes[node].later.size
+  if links == 0 { 1 } else { ways_on_by(network, node, links) }
+}
+
+// Those of them that use one of the node's first `links` links.
+spec fn ways_on_by(network: Network, node: Int, links: Int) -> Int {
+  require 0 <= node < network.nodes.size, 0 <= links <= network.nodes[node].later.size
+  decreases (network.nodes.size - node, 0, links)
+
+  if links == 0 { return 0 }
+  ways_on_by(network, node, links - 1) + ways_on(network, network.nodes[node].later[links - 1])
+}
+
+// A network with its routes counted. A link's count is worked out when it's asked for, since there
+// are many more links than nodes, and a count can have thousands of digits.
+pub type Routes { pub readonly network: Network, inward: List<Nat>, onward: List<Nat> }
+  claim @inward.size == @network.nodes.size, @onward.size == @network.nodes.size
+  claim every node, ways in @inward { ways.value() == ways_in(@network, node) }
+  claim every node, ways in @onward { ways.value() == ways_on(@network, node) }
+
+pub fn Routes.count(take network: Network) -> Routes {
+  claim result.network == old network
+
+  inward = count_ways_in(network)
+  onward = count_ways_on(network)
+  Routes { network, inward, onward }
+}
+
+fn count_ways_in(network: Network) -> List<Nat> {
+  claim result.size == network.nodes.size
+  claim every node, ways in result { ways.value() == ways_in(network, node) }
+
+  var ways = List<Nat>()
+  for at, node in network.nodes {
+    invariant ways.size == at
+    invariant every done in 0..at { ways[done].value() == ways_in(network, done) }
+
+    prove every links in 0..=node.earlier.size {
+      ways_in_by(network, at, links) == node.earlier[..links].sum(each => ways[each].value())
+    }
+
+    ways.push(add_up(ways, node.earlier))
+  }
+
+  ways
+}
+
+fn count_ways_on(network: Network) -> List<Nat> {
+  claim result.size == network.nodes.size
+  claim every node, ways in result { ways.value() == ways_on(network, node) }
+
+  var ways = List.filled(network.nodes.size, Nat.zero())
+  for at, node in reverse network.nodes {
+    invariant ways.size == network.nodes.size
+    invariant every done in at..ways.size { ways[done].value() == ways_on(network, done) }
+
+    prove every links in 0..=node.later.size {
+      ways_on_by(network, at, links) == node.later[..links].sum(each => ways[each].value())
+    }
+
+    ways[at] = add_up(ways, node.later)
+  }
+
+  ways
+}
+
+// A node with no neighbors on one side is where a route ends, which it can do in one way.
+fn add_up(ways: [Nat], neighbors: [Size]) -> Nat {
+  require every node in neighbors { node < ways.size }
+  claim result.value()
+    == if neighbors.is_empty() { 1 } else { neighbors.sum(node => ways[node].value()) }
+
+  if neighbors.is_empty() { return Nat.from_u64(1) }
+  var sum = Nat.zero()
+  for at, node in neighbors {
+    invariant sum.value() == neighbors[..at].sum(each => ways[each].value())
+
+    sum = sum.add(ways[node])
+  }
+
+  sum
+}
+
+// The number of routes that use the link between these nodes.
+pub fn Routes.along(self, cited: Size, citing: Size) -> Nat {
+  claim result.value() == ways_in(@network, cited) * ways_on(@network, citing)
+
+  @inward[cited].mul(@onward[citing])
+}
+
+// The number of routes that this node is on.
+pub fn Routes.through(self, node: Size) -> Nat {
+  if @network.nodes[node].is_isolated() { Nat.zero() } else { @inward[node].mul(@onward[node]) }
+}
+
+// The number of routes in the whole network.
+pub fn Routes.in_all(self) -> Nat {
+  var sum = Nat.zero()
+  for at, node in @network.nodes {
+    if node.starts_routes() { sum = sum.add(@onward[at]) }
+  }
+
+  sum
+}
