@@ -3,7 +3,9 @@ import cli
 import io
 import system
 import ./field { Field }
+import ./report
 import ./sheet
+import ./survey { Survey }
 
 // Finds the chain of papers that carries the most citation routes through a field.
 data Options {
@@ -34,7 +36,11 @@ fn read_field(options: Options) -> Field {
 
 fn run(options: Options) {
   supplied = read_field(options)
-  text = "{supplied.papers.size} papers, {supplied.citations.size} citations\n"
+  found = Survey.of(supplied) catch _ {
+    fail Failure.mistake("there are no routes, since no paper cites another outside its own circle")
+  }
+
+  text = report.write(found)
   io.with_stdout(add => add(text)) catch e { fail Failure.write_failed(e.unquoted()) }
 }
 

@@ -1,5 +1,5 @@
 // These tests run the real main on a simulated machine.
-import server/scenarios { CommandResult, run_command }
+import server/scenarios { CommandResult, run_command, write_file }
 
 const papers = """
   id,year,authors,title
@@ -21,7 +21,46 @@ fn refusal(exit_code: u8, message: Str) -> CommandResult {
 
 test "the report" with scenarios {
   with_tool(() => {
-    expect run_command("papers cites") == CommandResult { stdout: "4 papers, 4 citations\n" }
+    stdout = """
+      4 papers, 4 citations, 2 routes
+
+      Main chain: total count 2
+        count  share  year  id  paper
+                100%  1990  a   Abe: Origins
+            1    50%  1992  b   Bell: A method
+            1   100%  1995  d   Diaz: A synthesis
+
+      """
+    expect run_command("papers cites") == CommandResult { stdout }
+  })
+}
+
+test "a circle is reported as one labeled group" with scenarios {
+  with_tool(() => {
+    write_file("cites", "{citations}b,c\nc,b\n")
+    stdout = """
+      4 papers, 6 citations, 1 route
+
+      Main chain: total count 2
+        count  share  year       id       paper
+                100%  1990       a        Abe: Origins
+            1   100%  1992–1993  Group 1  2 papers that cite each other in a circle
+            1   100%  1995       d        Diaz: A synthesis
+
+      Group 1: 2 papers that cite each other in a circle
+        1992  b  Bell: A method
+        1993  c  Cruz: A rival method
+
+      """
+    expect run_command("papers cites") == CommandResult { stdout }
+  })
+}
+
+test "a field with no routes is refused" with scenarios {
+  with_tool(() => {
+    write_file("cites", "citing,cited\n")
+    expect run_command("papers cites")
+      == refusal(1, "there are no routes, since no paper cites another outside its own circle")
   })
 }
 

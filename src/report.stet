@@ -1,0 +1,70 @@
+// The text that the command prints.
+import printf
+import unicode
+import ./field { Paper }
+import ./main_chain { Chain }
+import ./survey { Survey }
+import ./wording
+
+pub fn write(survey: Survey) -> Text {
+  var sections: List<Text> = [summary(survey), main_section(survey)]
+  for node, _ in survey.groups { sections.push(group_section(survey, node)) }
+  sections.join("\n")
+}
+
+fn summary(survey: Survey) -> Text {
+  papers = survey.field.papers.size.with_noun("paper", "papers")
+  citations = survey.field.citations.size.with_noun("citation", "citations")
+  line("{papers}, {citations}, {wording.routes(survey.route_count)}")
+}
+
+fn main_section(survey: Survey) -> Text {
+  line("Main chain: total count {wording.with_commas(survey.main.total)}")
+    + chain_table(survey, survey.main)
+}
+
+// A row's count is that of its citation of the row above, so the column adds up to the total.
+fn chain_table(survey: Survey, chain: Chain) -> Text {
+  var rows: List<List<Text>> = [["", "count", "share", "year", "id", "paper"]]
+  for at, node in chain.nodes {
+    count = if at == 0 {
+      ""
+    } else {
+      wording.with_commas(survey.routes.along(chain.nodes[at - 1], node))
+    }
+
+    rows.push([
+      "",
+      count,
+      survey.share(node),
+      survey.years(node),
+      survey.name(node),
+      describe_node(survey, node),
+    ])
+  }
+
+  unicode.format_table(rows, [:left, :right, :right])
+}
+
+fn group_section(survey: Survey, node: Size) -> Text {
+  var rows = List<List<Text>>()
+  for member in survey.node(node).papers {
+    paper = survey.field.papers[member]
+    rows.push(["", "{paper.year}", paper.id, describe(paper)])
+  }
+
+  line("{survey.name(node)}: {describe_node(survey, node)}") + unicode.format_table(rows, [])
+}
+
+fn describe_node(survey: Survey, node: Size) -> Text {
+  if not survey.node(node).is_group() { return describe(survey.first_paper(node)) }
+  "{survey.node(node).papers.size.with_commas()} papers that cite each other in a circle"
+}
+
+fn describe(paper: Paper) -> Text {
+  separator = if paper.authors.is_empty() or paper.title.is_empty() { "" } else { ": " }
+  "{paper.authors}{separator}{paper.title}"
+}
+
+// Ids come from other people's files, and so may hold a terminal's control codes.
+fn line(text: Str) -> Text { "{printf.replace_control_chars(text)}\n" }

@@ -1,0 +1,57 @@
+// All that's found out about a field, which each kind of output then shows in its own way.
+import big { Nat }
+import ./field { Field, Paper }
+import ./main_chain { Chain }
+import ./network { Network, Node }
+import ./routes { Routes }
+import ./wording
+
+pub type NoRoutes {}
+
+pub type Survey {
+  pub readonly field: Field,
+  pub readonly routes: Routes,
+  pub readonly route_count: Nat,
+  pub readonly main: Chain,
+  pub readonly groups: Map<Size, Int>,  // Each group's node and its number, from 1, by rank.
+}
+
+pub fn Survey.of(take field: Field) -> Survey {
+  routes = Routes.count(Network.of(field))
+  main = main_chain.find(routes) else fail NoRoutes {}
+  route_count = routes.in_all()
+  groups = number_groups(routes.network)
+  Survey { field, routes, route_count, main, groups }
+}
+
+fn number_groups(network: Network) -> Map<Size, Int> {
+  var numbers = Map<Size, Int>()
+  for node in network.by_rank() {
+    if network.nodes[node].is_group() { numbers.put(node, numbers.size + 1) }
+  }
+
+  numbers
+}
+
+pub fn Survey.node(self, node: Size) -> read Node { @routes.network.nodes[node] }
+
+// The node's one paper, or the earliest of a group.
+pub fn Survey.first_paper(self, node: Size) -> read Paper { @field.papers[@node(node).rank()] }
+
+// A paper's id, or a group's label.
+pub fn Survey.name(self, node: Size) -> Text {
+  if @groups.get(node) is some(number) { "Group {number}" } else { @first_paper(node).id }
+}
+
+// A paper's year, or a group's span of years.
+pub fn Survey.years(self, node: Size) -> Text {
+  papers = @node(node).papers
+  first = @first_paper(node).year
+  last = @field.papers[papers[papers.size - 1]].year
+  if first == last { "{first}" } else { "{first}–{last}" }
+}
+
+// The share of all routes that this node is on.
+pub fn Survey.share(self, node: Size) -> Text {
+  wording.percent(@routes.through(node), @route_count)
+}
