@@ -11,6 +11,7 @@ import ./survey { Survey }
 data Options {
   papers: cli.File,     // CSV with the columns id, year and, if you like, authors and title
   citations: cli.File,  // CSV with the columns citing and cited
+  branches: Size = 5,   // how many side branches to show
 }
 
 Options is cli.Cli { papers as "PAPERS", citations as "CITATIONS" }
@@ -36,7 +37,7 @@ fn read_field(options: Options) -> Field {
 
 fn run(options: Options) {
   supplied = read_field(options)
-  found = Survey.of(supplied) catch _ {
+  found = Survey.of(supplied, survey.Settings { branches: options.branches }) catch _ {
     fail Failure.mistake("there are no routes, since no paper cites another outside its own circle")
   }
 

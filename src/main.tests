@@ -30,6 +30,12 @@ test "the report" with scenarios {
             1    50%  1992  b   Bell: A method
             1   100%  1995  d   Diaz: A synthesis
 
+      Branch A: leaves 1990, rejoins 1995, total count 2
+        count  share  year  id  paper
+                100%  1990  a   Abe: Origins
+            1    50%  1993  c   Cruz: A rival method
+            1   100%  1995  d   Diaz: A synthesis
+
       """
     expect run_command("papers cites") == CommandResult { stdout }
   })

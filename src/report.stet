@@ -1,6 +1,7 @@
 // The text that the command prints.
 import printf
 import unicode
+import ./branches
 import ./field { Paper }
 import ./main_chain { Chain }
 import ./survey { Survey }
@@ -8,6 +9,7 @@ import ./wording
 
 pub fn write(survey: Survey) -> Text {
   var sections: List<Text> = [summary(survey), main_section(survey)]
+  for at in 0..survey.branches.size { sections.push(branch_section(survey, at)) }
   for node, _ in survey.groups { sections.push(group_section(survey, node)) }
   sections.join("\n")
 }
@@ -21,6 +23,13 @@ fn summary(survey: Survey) -> Text {
 fn main_section(survey: Survey) -> Text {
   line("Main chain: total count {wording.with_commas(survey.main.total)}")
     + chain_table(survey, survey.main)
+}
+
+fn branch_section(survey: Survey, position: Size) -> Text {
+  branch = survey.branches[position]
+  total = wording.with_commas(branch.total)
+  line("Branch {branches.letter(position)}: {survey.course(branch)}, total count {total}")
+    + chain_table(survey, branch.chain())
 }
 
 // A row's count is that of its citation of the row above, so the column adds up to the total.

@@ -1,5 +1,6 @@
 // All that's found out about a field, which each kind of output then shows in its own way.
 import big { Nat }
+import ./branches { Branch }
 import ./field { Field, Paper }
 import ./main_chain { Chain }
 import ./network { Network, Node }
@@ -8,20 +9,24 @@ import ./wording
 
 pub type NoRoutes {}
 
+pub data Settings { branches: Size }
+
 pub type Survey {
   pub readonly field: Field,
   pub readonly routes: Routes,
   pub readonly route_count: Nat,
   pub readonly main: Chain,
+  pub readonly branches: List<Branch>,
   pub readonly groups: Map<Size, Int>,  // Each group's node and its number, from 1, by rank.
 }
 
-pub fn Survey.of(take field: Field) -> Survey {
+pub fn Survey.of(take field: Field, settings: Settings) -> Survey {
   routes = Routes.count(Network.of(field))
   main = main_chain.find(routes) else fail NoRoutes {}
   route_count = routes.in_all()
   groups = number_groups(routes.network)
-  Survey { field, routes, route_count, main, groups }
+  sides = branches.strongest(routes, main, settings.branches)
+  Survey { field, routes, route_count, main, branches: sides, groups }
 }
 
 fn number_groups(network: Network) -> Map<Size, Int> {
@@ -54,4 +59,16 @@ pub fn Survey.years(self, node: Size) -> Text {
 // The share of all routes that this node is on.
 pub fn Survey.share(self, node: Size) -> Text {
   wording.percent(@routes.through(node), @route_count)
+}
+
+// Says when a branch leaves and rejoins, as in "leaves 1982, rejoins 1994".
+pub fn Survey.course(self, branch: Branch) -> Text {
+  first = @years(branch.leaves else branch.own[0])
+  last = @years(branch.joins else branch.own[branch.own.size - 1])
+  match (branch.leaves, branch.joins) {
+    (some(_), some(_)) => "leaves {first}, rejoins {last}"
+    (some(_), none) => "leaves {first}, ends {last}"
+    (none, some(_)) => "starts {first}, joins {last}"
+    (none, none) => "runs apart from {first} to {last}"
+  }
 }
