@@ -69,4 +69,4 @@ fn Field.listed_paper(self, id: Str, line: Int) -> Size {
 pub fn Field.find(self, id: Str) -> Size? { @positions.get(id_key(id)) }
 
 // Ids are often DOIs, which different sources write in different cases.
-fn id_key(id: Str) -> Text { unicode.name_key(id) }
+pub fn id_key(id: Str) -> Text { unicode.name_key(id) }

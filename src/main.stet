@@ -3,18 +3,23 @@ import cli
 import io
 import system
 import ./field { Field }
+import ./manuscript
 import ./report
 import ./sheet
 import ./survey { Survey }
 
 // Finds the chain of papers that carries the most citation routes through a field.
 data Options {
-  papers: cli.File,     // CSV with the columns id, year and, if you like, authors and title
+  papers: cli.File,  // CSV with the columns id, year and, if you like, authors and title
   citations: cli.File,  // CSV with the columns citing and cited
-  branches: Size = 5,   // how many side branches to show
+  references: cli.File?,  // the manuscript's references, with one id on each line
+  branches: Size = 5,  // how many side branches to show
+  prominent: survey.Percent = 20,  // the share of routes that makes a paper prominent
 }
 
-Options is cli.Cli { papers as "PAPERS", citations as "CITATIONS" }
+Options is cli.Cli {
+  papers as "PAPERS", citations as "CITATIONS", prominent as "--prominent PERCENT"
+}
 
 // The ways that a run can fail. Each one holds the message for the user.
 type Failure = mistake(Text) | read_failed(Text) | write_failed(Text)
@@ -35,12 +40,17 @@ fn read_field(options: Options) -> Field {
   supplied
 }
 
-fn run(options: Options) {
+fn read_and_survey(options: Options) -> Survey {
   supplied = read_field(options)
-  found = Survey.of(supplied, survey.Settings { branches: options.branches }) catch _ {
+  submitted = options.references.map(file => manuscript.read_references(read_text(file), supplied))
+  settings = survey.Settings { branches: options.branches, prominent: options.prominent }
+  Survey.of(supplied, submitted, settings) catch _ {
     fail Failure.mistake("there are no routes, since no paper cites another outside its own circle")
   }
+}
 
+fn run(options: Options) {
+  found = read_and_survey(options)
   text = report.write(found)
   io.with_stdout(add => add(text)) catch e { fail Failure.write_failed(e.unquoted()) }
 }

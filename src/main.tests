@@ -62,6 +62,25 @@ test "a circle is reported as one labeled group" with scenarios {
   })
 }
 
+test "the report ends with what the manuscript leaves out" with scenarios {
+  with_tool(() => {
+    write_file("refs", "a\nd\nelse\u{1b}[2J\n")
+    ending = """
+      Prominent papers that the manuscript doesn't cite
+        50%  1992  b  Bell: A method
+
+      References that aren't among the papers
+        else\u{fffd}[2J
+
+      """
+    expect run_command("papers cites --references refs --prominent 51").stdout.ends_with(ending)
+
+    write_file("refs", "a\nb\nc\nd\n")
+    expect run_command("papers cites --references refs").stdout
+      .ends_with("\nThe manuscript cites every prominent paper\n")
+  })
+}
+
 test "a field with no routes is refused" with scenarios {
   with_tool(() => {
     write_file("cites", "citing,cited\n")
@@ -77,5 +96,7 @@ test "input that's wrong or missing is refused" with scenarios {
       == refusal(1, "papers: line 1: there's no column named citing")
     expect run_command("papers gone") == refusal(2, "gone: no such file or folder")
     expect run_command("papers").exit_code == 2
+    expect run_command("papers cites --prominent 0").exit_code == 2
+    expect run_command("papers cites --branches -1").exit_code == 2
   })
 }

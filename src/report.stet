@@ -4,6 +4,7 @@ import unicode
 import ./branches
 import ./field { Paper }
 import ./main_chain { Chain }
+import ./manuscript { Manuscript }
 import ./survey { Survey }
 import ./wording
 
@@ -11,6 +12,11 @@ pub fn write(survey: Survey) -> Text {
   var sections: List<Text> = [summary(survey), main_section(survey)]
   for at in 0..survey.branches.size { sections.push(branch_section(survey, at)) }
   for node, _ in survey.groups { sections.push(group_section(survey, node)) }
+  if survey.manuscript is some(submitted) {
+    sections.push(overlooked_section(survey))
+    if not submitted.outside.is_empty() { sections.push(outside_section(submitted)) }
+  }
+
   sections.join("\n")
 }
 
@@ -63,6 +69,25 @@ fn group_section(survey: Survey, node: Size) -> Text {
   }
 
   line("{survey.name(node)}: {describe_node(survey, node)}") + unicode.format_table(rows, [])
+}
+
+fn overlooked_section(survey: Survey) -> Text {
+  var rows = List<List<Text>>()
+  for node in survey.prominent() {
+    for member in survey.overlooked(node) {
+      paper = survey.field.papers[member]
+      rows.push(["", survey.share(node), "{paper.year}", paper.id, describe(paper)])
+    }
+  }
+
+  if rows.is_empty() { return line("The manuscript cites every prominent paper") }
+  line("Prominent papers that the manuscript doesn't cite")
+    + unicode.format_table(rows, [:left, :right])
+}
+
+fn outside_section(submitted: Manuscript) -> Text {
+  line("References that aren't among the papers")
+    + submitted.outside.map(id => line("  {id}")).join("")
 }
 
 fn describe_node(survey: Survey, node: Size) -> Text {

@@ -118,6 +118,13 @@ pub fn Routes.along(self, cited: Size, citing: Size) -> Nat {
 
 // The number of routes that this node is on.
 pub fn Routes.through(self, node: Size) -> Nat {
+  claim result.value()
+    == if @network.nodes[node].is_isolated() {
+      0
+    } else {
+      ways_in(@network, node) * ways_on(@network, node)
+    }
+
   if @network.nodes[node].is_isolated() { Nat.zero() } else { @inward[node].mul(@onward[node]) }
 }
 

@@ -3,16 +3,20 @@ import big { Nat }
 import ./branches { Branch }
 import ./field { Field, Paper }
 import ./main_chain { Chain }
+import ./manuscript { Manuscript }
 import ./network { Network, Node }
 import ./routes { Routes }
 import ./wording
 
 pub type NoRoutes {}
 
-pub data Settings { branches: Size }
+pub type Percent = Int where 1 <= it <= 100
+pub data Settings { branches: Size, prominent: Percent }
 
 pub type Survey {
   pub readonly field: Field,
+  pub readonly manuscript: Manuscript?,
+  pub readonly settings: Settings,
   pub readonly routes: Routes,
   pub readonly route_count: Nat,
   pub readonly main: Chain,
@@ -20,13 +24,13 @@ pub type Survey {
   pub readonly groups: Map<Size, Int>,  // Each group's node and its number, from 1, by rank.
 }
 
-pub fn Survey.of(take field: Field, settings: Settings) -> Survey {
+pub fn Survey.of(take field: Field, take manuscript: Manuscript?, settings: Settings) -> Survey {
   routes = Routes.count(Network.of(field))
   main = main_chain.find(routes) else fail NoRoutes {}
   route_count = routes.in_all()
   groups = number_groups(routes.network)
   sides = branches.strongest(routes, main, settings.branches)
-  Survey { field, routes, route_count, main, branches: sides, groups }
+  Survey { field, manuscript, settings, routes, route_count, main, branches: sides, groups }
 }
 
 fn number_groups(network: Network) -> Map<Size, Int> {
@@ -36,6 +40,40 @@ fn number_groups(network: Network) -> Map<Size, Int> {
   }
 
   numbers
+}
+
+fn Survey.is_prominent(self, node: Size) -> Bool {
+  claim result
+    == (@main.nodes.has(node)
+      or 100 * @routes.through(node).value() >= @settings.prominent * @route_count.value())
+
+  needed = @route_count.mul(Nat.from_u64(u64(@settings.prominent)))
+  @routes.through(node).mul(Nat.from_u64(100)).compare(needed) >= 0 or @main.nodes.has(node)
+}
+
+// The prominent nodes, by rank.
+pub fn Survey.prominent(self) -> List<Size> {
+  @routes.network.by_rank().filter(node => @is_prominent(node))
+}
+
+// The node's papers that are prominent, and that the manuscript doesn't cite.
+pub fn Survey.overlooked(self, node: Size) -> List<Size> {
+  // An author is never blamed for leaving out a paper that they cited, or a minor one.
+  claim every paper in result {
+    @node(node).papers.has(paper)
+      and @is_prominent(node)
+      and @manuscript is some(new)
+      and not new.cited.has(paper)
+  }
+
+  // No omission is missed.
+  claim if @manuscript is some(new) and @is_prominent(node) {
+    every paper in @node(node).papers { new.cited.has(paper) or result.has(paper) }
+  }
+
+  submitted = @manuscript else return []
+  if not @is_prominent(node) { return [] }
+  @node(node).papers.filter(paper => not submitted.cited.has(paper))
 }
 
 pub fn Survey.node(self, node: Size) -> read Node { @routes.network.nodes[node] }

@@ -1,0 +1,48 @@
+import ./model { Model }
+import ./samples { PaperNumber, Sample, diamonds, field_of }
+
+fn overlooked_ids(field: Field, references: Str?, prominent: Percent) -> List<Text> {
+  cited = references.map(text => manuscript.read_references(text, field))
+  survey = Survey.of(field, cited, Settings { branches: 0, prominent })
+  var ids = List<Text>()
+  for node in survey.prominent() {
+    for paper in survey.overlooked(node) { ids.push(field.papers[paper].id) }
+  }
+
+  ids.sorted()
+}
+
+test "the main chain is always prominent, and another paper from the given share up" {
+  expect overlooked_ids(diamonds(1), "m0", 50) == ["a0", "b0", "m1"]
+  expect overlooked_ids(diamonds(1), "m0", 51) == ["a0", "m1"]
+}
+
+test "citing one paper of a group doesn't count for the others" {
+  expect overlooked_ids(field_of("a,1 b,2 c,2", "a>b>c>b"), "a\nb", 20) == ["c"]
+}
+
+test "an empty list of references overlooks everything, and no manuscript nothing" {
+  expect overlooked_ids(diamonds(1), "", 20).size == 4
+  expect overlooked_ids(diamonds(1), none, 20).is_empty()
+}
+
+test "just the prominent papers that aren't cited are overlooked" (
+  sample: Sample,
+  references: List<PaperNumber>,
+  percent: Percent,
+) {
+  field = sample.field()
+  network = Network.of(field)
+  listed = Model.of(network)
+  main = main_chain.find(Routes.count(network)) else return
+  cited = references.map(number => "p{number}")
+  var expected = List<Text>()
+  for at, node in network.nodes {
+    if main.nodes.has(at) or 100 * listed.through(at) / listed.routes.size >= percent {
+      for paper in node.papers { expected.push(field.papers[paper].id) }
+    }
+  }
+
+  expected.retain(id => not cited.has(id))
+  expect overlooked_ids(field, cited.join("\n"), percent) == expected.sorted()
+}
