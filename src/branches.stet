@@ -48,7 +48,7 @@ pub fn strongest(routes: Routes, main: Chain, count: Size) -> List<Branch> {
   found
 }
 
-pub fn heaviest_link_back(routes: Routes, citing: Size) -> Candidate? {
+fn heaviest_link_back(routes: Routes, citing: Size) -> Candidate? {
   var best: Candidate? = none
   for node in routes.network.nodes[citing].earlier {
     keep_heavier(routes.network, edit best, Candidate { node, weight: routes.along(node, citing) })
@@ -57,7 +57,7 @@ pub fn heaviest_link_back(routes: Routes, citing: Size) -> Candidate? {
   best
 }
 
-pub fn heaviest_link_forward(routes: Routes, cited: Size) -> Candidate? {
+fn heaviest_link_forward(routes: Routes, cited: Size) -> Candidate? {
   var best: Candidate? = none
   for node in routes.network.nodes[cited].later {
     keep_heavier(routes.network, edit best, Candidate { node, weight: routes.along(cited, node) })
