@@ -4,6 +4,11 @@ import ./sheet { Mistake }
 
 pub data Paper { id: Text, year: Int, authors: Text = "", title: Text = "" }
 
+pub fn Paper.describe(self) -> Text {
+  separator = if @authors.is_empty() or @title.is_empty() { "" } else { ": " }
+  "{@authors}{separator}{@title}"
+}
+
 // Both ends are positions in a Field's papers.
 pub data Citation { citing: Size, cited: Size }
 

@@ -4,6 +4,7 @@ import io
 import system
 import ./field { Field }
 import ./manuscript
+import ./picture
 import ./report
 import ./sheet
 import ./survey { Survey }
@@ -13,6 +14,7 @@ data Options {
   papers: cli.File,  // CSV with the columns id, year and, if you like, authors and title
   citations: cli.File,  // CSV with the columns citing and cited
   references: cli.File?,  // the manuscript's references, with one id on each line
+  svg: cli.File?,  // save the picture here
   branches: Size = 5,  // how many side branches to show
   prominent: survey.Percent = 20,  // the share of routes that makes a paper prominent
 }
@@ -22,7 +24,7 @@ Options is cli.Cli {
 }
 
 // The ways that a run can fail. Each one holds the message for the user.
-type Failure = mistake(Text) | read_failed(Text) | write_failed(Text)
+type Failure = mistake(Text) | bad_options(Text) | read_failed(Text) | write_failed(Text)
 
 fn read_text(file: cli.File) -> Text {
   io.read_text(file.path()) catch e { fail Failure.read_failed(e.unquoted()) }
@@ -49,8 +51,32 @@ fn read_and_survey(options: Options) -> Survey {
   }
 }
 
+fn refuse_to_overwrite(output: cli.File?, other: cli.File?) {
+  (some(written), some(kept)) = (output, other) else return
+  is_same = io.is_same_file(written.path(), kept.path()) catch e {
+    fail Failure.write_failed(e.unquoted())
+  }
+
+  if is_same {
+    fail Failure.bad_options("saving {written.text()} would overwrite {kept.text()}")
+  }
+}
+
+fn check_outputs(options: Options) {
+  inputs: List<cli.File?> = [options.papers, options.citations, options.references]
+  for input in inputs { refuse_to_overwrite(options.svg, input) }
+}
+
+fn save(file: cli.File, text: Str) {
+  io.save_or_print(file.path(), add => add(text)) catch e {
+    fail Failure.write_failed(e.unquoted())
+  }
+}
+
 fn run(options: Options) {
   found = read_and_survey(options)
+  check_outputs(options)
+  if options.svg is some(file) { save(file, picture.draw(found)) }
   text = report.write(found)
   io.with_stdout(add => add(text)) catch e { fail Failure.write_failed(e.unquoted()) }
 }
@@ -65,7 +91,7 @@ fn main() -> u8 {
   run(options) catch failure {
     return match failure {
       :mistake(message) => report_error(1, message)
-      :read_failed(message) => report_error(2, message)
+      :bad_options(message) | :read_failed(message) => report_error(2, message)
       :write_failed(message) => report_error(3, message)
     }
   }

@@ -1,5 +1,5 @@
 // These tests run the real main on a simulated machine.
-import server/scenarios { CommandResult, run_command, write_file }
+import server/scenarios { CommandResult, check_all_or_nothing, read_file, run_command, write_file }
 
 const papers = """
   id,year,authors,title
@@ -98,5 +98,29 @@ test "input that's wrong or missing is refused" with scenarios {
     expect run_command("papers").exit_code == 2
     expect run_command("papers cites --prominent 0").exit_code == 2
     expect run_command("papers cites --branches -1").exit_code == 2
+  })
+}
+
+test "the picture is saved, and the report is still printed" with scenarios {
+  with_tool(() => {
+    expect run_command("papers cites --svg map") == run_command("papers cites")
+    expect read_file("map") is some(svg) and svg.starts_with("<svg ") and svg.ends_with("</svg>\n")
+    expect run_command("papers cites --svg gone/map")
+      == refusal(3, "gone/map: no such file or folder")
+  })
+}
+
+test "whatever fails, a picture is saved whole or not at all" with scenarios {
+  with_tool(() => check_all_or_nothing("papers cites --svg map"))
+}
+
+test "an input is never overwritten" with scenarios {
+  input = each("papers", "cites", "refs")
+  with_tool(() => {
+    write_file("refs", "a")
+    before = read_file(input)
+    expect run_command("papers cites --references refs --svg ./{input}")
+      == refusal(2, "saving ./{input} would overwrite {input}")
+    expect read_file(input) == before
   })
 }

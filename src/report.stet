@@ -2,7 +2,6 @@
 import printf
 import unicode
 import ./branches
-import ./field { Paper }
 import ./main_chain { Chain }
 import ./manuscript { Manuscript }
 import ./survey { Survey }
@@ -54,7 +53,7 @@ fn chain_table(survey: Survey, chain: Chain) -> Text {
       survey.share(node),
       survey.years(node),
       survey.name(node),
-      describe_node(survey, node),
+      survey.describe(node),
     ])
   }
 
@@ -65,10 +64,10 @@ fn group_section(survey: Survey, node: Size) -> Text {
   var rows = List<List<Text>>()
   for member in survey.node(node).papers {
     paper = survey.field.papers[member]
-    rows.push(["", "{paper.year}", paper.id, describe(paper)])
+    rows.push(["", "{paper.year}", paper.id, paper.describe()])
   }
 
-  line("{survey.name(node)}: {describe_node(survey, node)}") + unicode.format_table(rows, [])
+  line("{survey.name(node)}: {survey.describe(node)}") + unicode.format_table(rows, [])
 }
 
 fn overlooked_section(survey: Survey) -> Text {
@@ -76,7 +75,7 @@ fn overlooked_section(survey: Survey) -> Text {
   for node in survey.prominent() {
     for member in survey.overlooked(node) {
       paper = survey.field.papers[member]
-      rows.push(["", survey.share(node), "{paper.year}", paper.id, describe(paper)])
+      rows.push(["", survey.share(node), "{paper.year}", paper.id, paper.describe()])
     }
   }
 
@@ -88,16 +87,6 @@ fn overlooked_section(survey: Survey) -> Text {
 fn outside_section(submitted: Manuscript) -> Text {
   line("References that aren't among the papers")
     + submitted.outside.map(id => line("  {id}")).join("")
-}
-
-fn describe_node(survey: Survey, node: Size) -> Text {
-  if not survey.node(node).is_group() { return describe(survey.first_paper(node)) }
-  "{survey.node(node).papers.size.with_commas()} papers that cite each other in a circle"
-}
-
-fn describe(paper: Paper) -> Text {
-  separator = if paper.authors.is_empty() or paper.title.is_empty() { "" } else { ": " }
-  "{paper.authors}{separator}{paper.title}"
 }
 
 // Ids come from other people's files, and so may hold a terminal's control codes.

@@ -86,6 +86,11 @@ pub fn Survey.name(self, node: Size) -> Text {
   if @groups.get(node) is some(number) { "Group {number}" } else { @first_paper(node).id }
 }
 
+pub fn Survey.describe(self, node: Size) -> Text {
+  if not @node(node).is_group() { return @first_paper(node).describe() }
+  "{@node(node).papers.size.with_commas()} papers that cite each other in a circle"
+}
+
 // A paper's year, or a group's span of years.
 pub fn Survey.years(self, node: Size) -> Text {
   papers = @node(node).papers
