@@ -70,6 +70,17 @@ fn Field.listed_paper(self, id: Str, line: Int) -> Size {
   @find(id) else fail Mistake { line, message: "\"{id}\" isn't among the papers" }
 }
 
+pub fn Field.describe(self) -> Text {
+  "{@papers.size.with_noun("paper", "papers")}, {@citations.size.with_noun("citation", "citations")}"
+}
+
+// A paper can cite one that's still in press, but many of these suggest swapped columns.
+pub fn Field.warning(self) -> Text? {
+  count = @citations.count(each => @papers[each.cited].year > @papers[each.citing].year)
+  if count == 0 { return none }
+  "In {count.with_noun("citation", "citations")}, a paper cites one from a later year"
+}
+
 // Returns the position of the paper that has this id.
 pub fn Field.find(self, id: Str) -> Size? { @positions.get(id_key(id)) }
 

@@ -15,6 +15,7 @@ data Options {
   citations: cli.File,  // CSV with the columns citing and cited
   references: cli.File?,  // the manuscript's references, with one id on each line
   svg: cli.File?,  // save the picture here
+  title: Text = "Main line of citations",  // the picture's heading
   branches: Size = 5,  // how many side branches to show
   prominent: survey.Percent = 20,  // the share of routes that makes a paper prominent
 }
@@ -76,7 +77,7 @@ fn save(file: cli.File, text: Str) {
 fn run(options: Options) {
   found = read_and_survey(options)
   check_outputs(options)
-  if options.svg is some(file) { save(file, picture.draw(found)) }
+  if options.svg is some(file) { save(file, picture.draw(found, options.title)) }
   text = report.write(found)
   io.with_stdout(add => add(text)) catch e { fail Failure.write_failed(e.unquoted()) }
 }

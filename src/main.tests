@@ -46,6 +46,7 @@ test "a circle is reported as one labeled group" with scenarios {
     write_file("cites", "{citations}b,c\nc,b\n")
     stdout = """
       4 papers, 6 citations, 1 route
+      In 1 citation, a paper cites one from a later year
 
       Main chain: total count 2
         count  share  year       id       paper

@@ -1,10 +1,13 @@
 // Draws a survey as an SVG. All lengths are in pixels.
 import markup
 import ./branches
-import ./label { Label }
+import ./label { Label, Note }
 import ./layout { Layout, Line, Link, Stop }
+import ./lettering
 import ./survey { Survey }
 import ./wording
+
+part legend
 
 const margin = 24
 const year_width = 84
@@ -33,6 +36,10 @@ fn color(line: Line) -> Text {
   }
 }
 
+fn note_color(note: Note) -> Str {
+  if note.is_warning { alarm } else { muted }
+}
+
 // A layout with its rows and gaps measured.
 type Picture {
   survey: read Survey,
@@ -45,8 +52,10 @@ type Picture {
   bottom: Int = 0,
 }
 
-pub fn draw(survey: Survey) -> Text {
-  picture = Picture.of(survey, top: margin)
+pub fn draw(survey: Survey, title: Str) -> Text {
+  grid = Layout.of(survey)
+  key = legend(survey, grid, title)
+  picture = Picture.of(survey, grid, top: key.bottom)
   width = picture.width
   height = picture.bottom + margin
 
@@ -56,18 +65,17 @@ pub fn draw(survey: Survey) -> Text {
   svg: Html = """
     <svg xmlns="http://www.w3.org/2000/svg" width="{width}" height="{height}" viewBox="0 0 {width} {height}" font-family="Helvetica, Arial, sans-serif">
     <rect width="{width}" height="{height}" fill="white"/>
-    {picture.year_bands()}{links}{stops}</svg>
+    {key.drawing}{picture.year_bands()}{links}{stops}</svg>
 
     """
   svg.xml()
 }
 
-fn Picture.of(survey: Survey, top: Int) -> Picture {
-  grid = Layout.of(survey)
+fn Picture.of(survey: Survey, take grid: Layout, top: Int) -> Picture {
   labels = Map.of(grid.stops.keys(), node => (node, Label.of(survey, node)))
   lanes = grid.stops.map((_, stop) => stop.lane).sorted()
   main_x = margin + year_width - lanes[0] * lane_width
-  width = main_x + (lanes[lanes.size - 1] + 1) * lane_width
+  width = max(main_x + (lanes[lanes.size - 1] + 1) * lane_width, min_width)
   var picture = Picture { survey, layout: grid, labels, main_x, width, bottom: top }
   picture.measure()
   picture
@@ -204,9 +212,8 @@ fn highlight(height: Int) -> Html {
 fn label_text(words: Label) -> Html {
   var notes = List<Html>()
   for at, note in words.notes {
-    fill = if note.is_warning { alarm } else { muted }
     notes.push("""
-      <text x="{label_indent}" y="{6 + (at + 1) * note_height}" font-size="{label.note_size}" fill="{fill}">{note.text}</text>
+      <text x="{label_indent}" y="{6 + (at + 1) * note_height}" font-size="{label.note_size}" fill="{note_color(note)}">{note.text}</text>
       """)
   }
 

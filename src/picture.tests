@@ -41,7 +41,7 @@ test "the SVG shows what the survey found" (sample: Sample, references: List<Pap
   submitted = manuscript.read_references(references.map(n => "p{n}").join("\n"), supplied)
   settings = survey.Settings { branches: each(0, 5), prominent: 20 }
   found = Survey.of(supplied, submitted, settings) catch _ { return }
-  seen = look_at(draw(found))
+  seen = look_at(draw(found, ""))
   main_x = seen.stops[0].x()
   var nodes_at = Map<Text, Size>()
   for node in found.routes.network.by_rank() {
@@ -68,7 +68,25 @@ test "the SVG shows what the survey found" (sample: Sample, references: List<Pap
 test "markup and control codes in a paper's details stay text" {
   var supplied = field.read_papers("id,year,title\n</title>,1,<script>&\u{1}\nb,2,")
   supplied.read_citations("citing,cited\nb,</title>")
-  svg = draw(Survey.of(supplied, none, survey.Settings { branches: 0, prominent: 20 }))
+  svg = draw(Survey.of(supplied, none, survey.Settings { branches: 0, prominent: 20 }), "")
   expect svg.contains("&lt;script&gt;&amp;\u{fffd}") and not svg.contains("<script")
   expect look_at(svg).stops[0].name == "</title>"
+}
+
+test "the legend explains the lines and the marks" {
+  supplied = samples.diamonds(2)
+  submitted = manuscript.read_references("m0\nm1\nelse", supplied)
+  svg = draw(Survey.of(supplied, submitted, survey.Settings { branches: 1, prominent: 20 }), "Fog")
+  texts = html.tokens(svg).filter_map(token => if token is :text(text) { copy text } else { none })
+  expect texts.has(
+    each(
+      "Fog",
+      "7 papers, 8 citations, 4 routes",
+      "Main chain, 5 papers",
+      "1 paper: leaves 0, rejoins 2",
+      "Prominent, but on none of these lines",
+      "✗ The manuscript doesn't cite 5 prominent papers (on the main chain, or on at least 20% of routes).",
+      "1 of its references matched no paper in this field.",
+    )
+  )
 }

@@ -20,9 +20,9 @@ pub fn write(survey: Survey) -> Text {
 }
 
 fn summary(survey: Survey) -> Text {
-  papers = survey.field.papers.size.with_noun("paper", "papers")
-  citations = survey.field.citations.size.with_noun("citation", "citations")
-  line("{papers}, {citations}, {wording.routes(survey.route_count)}")
+  var text = line("{survey.field.describe()}, {wording.routes(survey.route_count)}")
+  if survey.field.warning() is some(warning) { text.add(line(warning)) }
+  text
 }
 
 fn main_section(survey: Survey) -> Text {
