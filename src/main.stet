@@ -2,6 +2,7 @@
 import cli
 import io
 import system
+import ./counts
 import ./field { Field }
 import ./manuscript
 import ./picture
@@ -16,6 +17,7 @@ data Options {
   references: cli.File?,  // the manuscript's references, with one id on each line
   svg: cli.File?,  // save the picture here
   title: Text = "Main line of citations",  // the picture's heading
+  counts: cli.File?,  // save every citation's count here, as CSV
   branches: Size = 5,  // how many side branches to show
   prominent: survey.Percent = 20,  // the share of routes that makes a paper prominent
 }
@@ -65,7 +67,10 @@ fn refuse_to_overwrite(output: cli.File?, other: cli.File?) {
 
 fn check_outputs(options: Options) {
   inputs: List<cli.File?> = [options.papers, options.citations, options.references]
-  for input in inputs { refuse_to_overwrite(options.svg, input) }
+  for input in inputs {
+    refuse_to_overwrite(options.svg, input)
+    refuse_to_overwrite(options.counts, input)
+  }
 }
 
 fn save(file: cli.File, text: Str) {
@@ -78,6 +83,12 @@ fn run(options: Options) {
   found = read_and_survey(options)
   check_outputs(options)
   if options.svg is some(file) { save(file, picture.draw(found, options.title)) }
+  if options.counts is some(file) {
+    // Two names can only be told to be one file once it exists.
+    refuse_to_overwrite(file, options.svg)
+    save(file, counts.write(found))
+  }
+
   text = report.write(found)
   io.with_stdout(add => add(text)) catch e { fail Failure.write_failed(e.unquoted()) }
 }

@@ -1,4 +1,5 @@
 // These tests run the real main on a simulated machine.
+import random
 import server/scenarios { CommandResult, check_all_or_nothing, read_file, run_command, write_file }
 
 const papers = """
@@ -117,11 +118,58 @@ test "whatever fails, a picture is saved whole or not at all" with scenarios {
 
 test "an input is never overwritten" with scenarios {
   input = each("papers", "cites", "refs")
+  output = each("--svg", "--counts")
   with_tool(() => {
     write_file("refs", "a")
     before = read_file(input)
-    expect run_command("papers cites --references refs --svg ./{input}")
+    expect run_command("papers cites --references refs {output} ./{input}")
       == refusal(2, "saving ./{input} would overwrite {input}")
     expect read_file(input) == before
   })
+}
+
+test "every citation's count is saved" with scenarios {
+  with_tool(() => {
+    write_file("cites", "citing,cited\nb,a\nc,a\nc,b\nd,c\n")
+    expect run_command("papers cites --counts out").exit_code == 0
+    expect read_file("out") == "citing,cited,routes,within\nb,a,1,\nc,a,1,\nc,b,1,\nd,c,2,\n"
+
+    write_file("cites", "citing,cited\nb,a\nc,a\nc,b\nb,c\n")
+    expect run_command("papers cites --counts out").exit_code == 0
+    expect read_file("out")
+      == "citing,cited,routes,within\nb,a,1,\nb,c,,Group 1\nc,a,1,\nc,b,,Group 1\n"
+  })
+}
+
+test "the counts don't replace the picture" with scenarios {
+  with_tool(() => {
+    expect run_command("papers cites --svg out --counts ./out")
+      == refusal(2, "saving ./out would overwrite out")
+  })
+}
+
+fn shuffle_rows(table: Str, edit rng: random.Rng) -> Text {
+  var lines = table.lines()
+  rng.shuffle(edit lines[1..])
+  lines.join("\n")
+}
+
+test "the order of the rows changes no output" (seed: u64) with scenarios {
+  command = "papers cites --svg map --counts out"
+  with_tool(() => {
+    before = (run_command(command), read_file("map"), read_file("out"))
+    var rng = random.new(seed)
+    write_file("papers", shuffle_rows(papers, edit rng))
+    write_file("cites", shuffle_rows(citations, edit rng))
+    expect (run_command(command), read_file("map"), read_file("out")) == before
+  })
+}
+
+test "damaged papers are either refused or drawn, with no panic" (position: u8, damage: Text) {
+  at = Int(position) % papers.size
+  var supplied = field.read_papers("{papers[..at]}{damage}{papers[at + 1..]}") catch _ { return }
+  supplied.read_citations(citations) catch _ { return }
+  found = Survey.of(supplied, none, survey.Settings { branches: 5, prominent: 20 })
+  expect report.write(found).contains("4 citations, 2 routes")
+  expect picture.draw(found, damage).ends_with("</svg>\n")
 }
