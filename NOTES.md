@@ -17,3 +17,22 @@
 5. Every prominent paper that the manuscript doesn't cite is marked, and one that it cites never is.
 6. The main chain is straight, each paper is in its year's row, and no paper covers another.
 7. My input files are never overwritten.
+
+## Other rules
+- Ids and column names match whatever their case or surrounding spaces. Other columns and blank rows
+  are ignored.
+- A repeated id, a year that isn't a whole number, a citation that names an unlisted paper, and a
+  field with no routes are all refused.
+- A repeated citation counts once, and a paper's citation of itself is ignored.
+- A reference of the manuscript that matches no paper isn't a mistake, but the report lists it.
+- With no `--references`, nothing is marked as not cited.
+- Each paper of a prominent group is prominent, and citing one doesn't count for the others.
+- A group is drawn in its earliest year. Its label names four papers, those not cited first, and
+  counts the rest. The report lists them all.
+- In `--counts`, citations that were merged by a group each show their shared count, and one within
+  a group has the group's name and no count.
+- A paper may cite one from a later year. The report and the picture say how often that happens.
+  Both papers stay in their years, and the numbers on the main chain give its true order.
+- A branch may hang from a stronger branch, never rejoin, or run wholly apart from the main chain.
+- A year with nothing to show has no row. Percentages are rounded down.
+- If `--svg` and `--counts` name one file, the picture is saved and the counts are refused.
