@@ -78,7 +78,6 @@ fn best_steps(routes: Routes) -> List<Step> {
   network = routes.network
   var steps = List.filled(network.nodes.size, Step { next: none, total: Nat.zero() })
   for at in reverse 0..network.nodes.size {
-    invariant steps.size == network.nodes.size
     invariant every done in at..steps.size { is_best_step(network, steps, done, steps[done]) }
 
     steps[at] = best_step(routes, steps, at)
@@ -144,6 +143,7 @@ fn follow(steps: [Step], start: Size) -> List<Size> {
 
   var nodes = List<Size>(), node = start
   loop {
+    // The nodes so far and those that remain make up the whole chain.
     invariant node < steps.size and nodes + followed(steps, node) == followed(steps, start)
 
     nodes.push(node)

@@ -79,7 +79,6 @@ fn count_ways_on(network: Network) -> List<Nat> {
 
   var ways = List.filled(network.nodes.size, Nat.zero())
   for at, node in reverse network.nodes {
-    invariant ways.size == network.nodes.size
     invariant every done in at..ways.size { ways[done].value() == ways_on(network, done) }
 
     prove every links in 0..=node.later.size {
@@ -100,11 +99,7 @@ fn add_up(ways: [Nat], neighbors: [Size]) -> Nat {
 
   if neighbors.is_empty() { return Nat.from_u64(1) }
   var sum = Nat.zero()
-  for at, node in neighbors {
-    invariant sum.value() == neighbors[..at].sum(each => ways[each].value())
-
-    sum = sum.add(ways[node])
-  }
+  for node in neighbors { sum = sum.add(ways[node]) }
 
   sum
 }

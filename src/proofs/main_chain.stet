@@ -60,10 +60,7 @@ proof fn steps_make_a_chain(network: Network, steps: [Step], from: Size) {
   claim leads_to_latest(network, followed(steps, from))
   claim total_count(network, followed(steps, from)) == steps[from].total.value()
 
-  if steps[from].next is some(next) {
-    steps_make_a_chain(network, steps, next)
-    prove followed(steps, from)[1..] == followed(steps, next)
-  }
+  if steps[from].next is some(next) { steps_make_a_chain(network, steps, next) }
 }
 
 proof fn steps_win(network: Network, steps: [Step], other: [Size]) {
@@ -75,7 +72,6 @@ proof fn steps_win(network: Network, steps: [Step], other: [Size]) {
     steps_win(network, steps, other[1..])
     steps_make_a_chain(network, steps, other[1])
     steps_make_a_chain(network, steps, next)
-    prove followed(steps, other[0])[1..] == followed(steps, next)
   }
 }
 
