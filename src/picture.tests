@@ -1,68 +1,101 @@
 import html
 import ./field
 import ./manuscript
+import ./model { Model }
 import ./samples { PaperNumber, Sample }
-
-// What a reader sees, taken from the SVG's text alone. A point is written as "x y".
-data SeenStop { point: Text, name: Text = "", is_marked: Bool = false }
-data Seen { stops: List<SeenStop> = [], paths: List<Text> = [], years: List<(Int, Text)> = [] }
-
-fn look_at(svg: Str) -> Seen {
-  var seen = Seen {}, class = "", band_top = 0
-  for token in html.tokens(svg) {
-    if token is :start(tag) {
-      if tag.get("class") is some(name) { class = name }
-      if tag.name == "rect" { band_top = number(tag.get("y") else "0") }
-      match tag.get("class") else "" {
-        "stop" => seen.stops.push(SeenStop {
-          point: attribute(tag, "transform").trim_prefix("translate(").trim_suffix(")"),
-        })
-        "not-cited" => seen.stops[seen.stops.size - 1].is_marked = true
-        "link" => seen.paths.push(attribute(tag, "d"))
-        else => {}
-      }
-    } else if token is :text(text) {
-      if class == "year" { seen.years.push((band_top, copy text)) }
-      if class == "stop" { seen.stops[seen.stops.size - 1].name = text.cut_text(" (").0 }
-      class = ""
-    }
-  }
-
-  seen
-}
-
-fn attribute(tag: html.Tag, name: Str) -> Text { tag.get(name) else panic("it has that attribute") }
-fn number(text: Str) -> Int { text.to_int() else panic("it's a number") }
-fn SeenStop.x(self) -> Int { number(@point.words().list()[0]) }
-fn SeenStop.y(self) -> Int { number(@point.words().list()[1]) }
+import ./seen { look_at }
 
 test "the SVG shows what the survey found" (sample: Sample, references: List<PaperNumber>) {
   supplied = sample.field()
   submitted = manuscript.read_references(references.map(n => "p{n}").join("\n"), supplied)
   settings = survey.Settings { branches: each(0, 5), prominent: 20 }
   found = Survey.of(supplied, submitted, settings) catch _ { return }
-  seen = look_at(draw(found, ""))
-  main_x = seen.stops[0].x()
-  var nodes_at = Map<Text, Size>()
+  shown = look_at(draw(found, ""))
+  main_x = shown.stops[0].center.x
+  var nodes_at = Map<seen.Point, Size>()
   for node in found.routes.network.by_rank() {
-    stops = seen.stops.filter(stop => stop.name == found.name(node))
+    stops = shown.stops.filter(stop => stop.name() == found.name(node))
     expect stops.size <= 1
     expect stops.any(stop => stop.is_marked) == (found.overlooked(node).size > 0)
-    expect stops.any(stop => stop.x() == main_x) == found.main.nodes.has(node)
+    expect stops.any(stop => stop.center.x == main_x) == found.main.nodes.has(node)
     for stop in stops {
-      band = seen.years.last_where(year => year.0 <= stop.y()) else panic("it's in a band")
-      expect band.1 == "{found.first_paper(node).year}"
-      nodes_at[stop.point] = node
+      band = shown.bands.last_where(band => band.top <= stop.center.y) else panic("it's in a band")
+      expect band.year == "{found.first_paper(node).year}"
+      nodes_at[stop.center] = node
     }
   }
 
-  expect nodes_at.size == seen.stops.size
-  expect seen.paths.size == Layout.of(found).links.size
-  for path in seen.paths {
-    cited = nodes_at.get(path[1..].words().list()[..2].join(" ")) else panic("it starts at a stop")
-    citing = nodes_at.get(path.split('L').list()[1]) else panic("it ends at a stop")
+  expect nodes_at.size == shown.stops.size
+  expect shown.links.size == Layout.of(found).links.size
+  for link in shown.links {
+    cited = nodes_at.get(link.points[0]) else panic("it starts at a stop")
+    citing = nodes_at.get(link.points[link.points.size - 1]) else panic("it ends at a stop")
     expect found.node(cited).later.has(citing)
   }
+}
+
+fn Survey.node_named(self, name: Str) -> Size {
+  @routes.network.by_rank().first_where(node => @name(node) == name) else panic("it's a node")
+}
+
+test "the picture's numbers are what listing the routes gives" (sample: Sample) {
+  settings = survey.Settings { branches: 3, prominent: 20 }
+  found = Survey.of(sample.field(), none, settings) catch _ { return }
+  listed = Model.of(found.routes.network)
+  shown = look_at(draw(found, ""))
+  for stop in shown.stops {
+    node = found.node_named(stop.name())
+    years = found.node(node).papers.map(paper => found.field.papers[paper].year).sorted()
+    (first, last) = (years[0], years[years.size - 1])
+    span = if first == last { "{first}" } else { "{first}–{last}" }
+    count = listed.through(node)
+    expect stop.tip.lines()[0] == "{stop.name()} ({span}), on {count.with_noun("route", "routes")}"
+
+    percent = 100 * count / listed.routes.size
+    expect stop.share == if percent == 0 { "<1%" } else { "{percent}%" }
+
+    number = found.main.nodes.find(node).map(at => "{at + 1}")
+    letter =
+      found.branches.find_where(branch => branch.own.has(node)).map(at => "{"ABC"[at..at + 1]}")
+    expect stop.badge == (number else letter else "")
+  }
+
+  var thicknesses = List<(Int, F64)>()
+  for link in shown.links {
+    cited = shown.stop_at(link.points[0]).name()
+    citing = shown.stop_at(link.points[link.points.size - 1]).name()
+    count = listed.along(found.node_named(cited), found.node_named(citing))
+    expect link.tip == "{citing} cites {cited}: {count.with_noun("route", "routes")}"
+    thicknesses.push((count, link.thickness))
+  }
+
+  // The key says that a thicker line carries more routes.
+  for (count, thickness) in thicknesses {
+    expect thicknesses.all(other => other.1 <= thickness or other.0 > count)
+  }
+}
+
+test "a line with twice the routes is thicker" {
+  supplied = samples.field_of("a,1 b,2 c,3 d,3", "a>b>c b>d")
+  found = Survey.of(supplied, none, survey.Settings { branches: 0, prominent: 100 })
+  links = look_at(draw(found, "")).links.sorted_by(link => link.thickness)
+  expect links.map(link => copy link.tip) == ["c cites b: 1 route", "b cites a: 2 routes"]
+  expect links[0].thickness < links[1].thickness
+}
+
+test "the main chain is numbered in its own order, though its years run backward" {
+  supplied = samples.field_of("a,3 b,2 c,1", "a>b>c")
+  found = Survey.of(supplied, none, survey.Settings { branches: 0, prominent: 20 })
+  stops = look_at(draw(found, "")).stops.sorted_by(stop => stop.center.y)
+  expect stops.map(stop => "{stop.name()}{stop.badge}") == ["c3", "b2", "a1"]
+}
+
+test "hover text gives a count in full, beyond 128 bits" {
+  found = Survey.of(samples.diamonds(130), none, survey.Settings { branches: 0, prominent: 100 })
+  shown = look_at(draw(found, ""))
+  half = "680,564,733,841,876,926,926,749,214,863,536,422,912 routes"  // 2 to the power of 129
+  expect shown.links.any(link => link.tip == "a0 cites m0: {half}")
+  expect shown.stops.any(stop => stop.tip == "a129 (259), on {half}\n" and stop.badge == "260")
 }
 
 test "markup and control codes in a paper's details stay text" {
@@ -70,7 +103,7 @@ test "markup and control codes in a paper's details stay text" {
   supplied.read_citations("citing,cited\nb,</title>")
   svg = draw(Survey.of(supplied, none, survey.Settings { branches: 0, prominent: 20 }), "")
   expect svg.contains("&lt;script&gt;&amp;\u{fffd}") and not svg.contains("<script")
-  expect look_at(svg).stops[0].name == "</title>"
+  expect look_at(svg).stops[0].name() == "</title>"
 }
 
 test "the legend explains the lines and the marks" {
