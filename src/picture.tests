@@ -2,8 +2,8 @@ import html
 import ./field
 import ./manuscript
 import ./model { Model }
-import ./samples { PaperNumber, Sample }
-import ./seen { look_at }
+import ./samples { PaperNumber, Sample, Wordiness, paper_count }
+import ./seen { Area, look_at }
 
 test "the SVG shows what the survey found" (sample: Sample, references: List<PaperNumber>) {
   supplied = sample.field()
@@ -19,7 +19,8 @@ test "the SVG shows what the survey found" (sample: Sample, references: List<Pap
     expect stops.any(stop => stop.is_marked) == (found.overlooked(node).size > 0)
     expect stops.any(stop => stop.center.x == main_x) == found.main.nodes.has(node)
     for stop in stops {
-      band = shown.bands.last_where(band => band.top <= stop.center.y) else panic("it's in a band")
+      band =
+        shown.bands.last_where(band => band.area.top <= stop.center.y) else panic("it's in a band")
       expect band.year == "{found.first_paper(node).year}"
       nodes_at[stop.center] = node
     }
@@ -32,6 +33,68 @@ test "the SVG shows what the survey found" (sample: Sample, references: List<Pap
     citing = nodes_at.get(link.points[link.points.size - 1]) else panic("it ends at a stop")
     expect found.node(cited).later.has(citing)
   }
+}
+
+fn overlap(some_areas: [Area], others: [Area]) -> Bool {
+  some_areas.any(area => others.any(other => area.overlaps(other)))
+}
+
+fn expect_nothing_covered(svg: Str) {
+  shown = look_at(svg)
+  for at, stop in shown.stops {
+    areas = stop.areas()
+    for other in shown.stops[..at] { expect not overlap(areas, other.areas()) }
+    expect not overlap(stop.dots, stop.lines + stop.frames)
+    for number, line in stop.lines {
+      expect not overlap([line], stop.lines[..number])
+      expect stop.frames.all(frame => frame.holds(line))
+    }
+
+    // All of it is on the page, and in one year's row, clear of the year itself.
+    expect shown.bands.any(band => {
+      shown.page.holds(band.area)
+        and areas.all(area => band.area.holds(area) and not area.overlaps(band.lettering))
+    })
+  }
+
+  labels = shown.stops.flat_map(stop => stop.lines + stop.frames)
+  for link in shown.links {
+    expect not overlap(link.areas(), labels)
+    for at in 1..link.points.size {
+      (from, to) = (link.points[at - 1], link.points[at])
+      expect from.x == to.x or from.y == to.y
+    }
+
+    // The main chain's lines are straight.
+    if link.points[0].x == link.points[link.points.size - 1].x { expect link.points.size == 2 }
+  }
+}
+
+test "no paper covers another or leaves its row, and no line crosses a label" (
+  sample: Sample,
+  wordiness: [Wordiness; paper_count],
+  references: List<PaperNumber>,
+  branch_count: PaperNumber,
+) {
+  supplied = sample.field(wordiness)
+  submitted = manuscript.read_references(references.map(n => "p{n}").join("\n"), supplied)
+  settings = survey.Settings { branches: branch_count, prominent: 1 }
+  found = Survey.of(supplied, submitted, settings) catch _ { return }
+  expect_nothing_covered(draw(found, ""))
+}
+
+test "the tallest and widest labels cover nothing, side by side and one above another" {
+  sample = Sample {
+    years: [2000, 2001, 2001, 2001, 2001, 2001, 2001, 2001, 2001],
+    citations: [(0, 1), (1, 2), (2, 3), (3, 4), (4, 5), (5, 1), (5, 6), (0, 7), (0, 8)],
+    may_have_circles: true,
+  }
+
+  supplied = sample.field([Wordiness.endless; paper_count])
+  settings = survey.Settings { branches: each(0, 5), prominent: 1 }
+  expect_nothing_covered(
+    draw(Survey.of(supplied, manuscript.read_references("", supplied), settings), "")
+  )
 }
 
 fn Survey.node_named(self, name: Str) -> Size {

@@ -12,25 +12,41 @@ pub data Sample {
   may_have_circles: Bool,  // Otherwise a long list of citations would nearly always be one group.
 }
 
-pub fn Sample.field(self) -> Field {
-  var papers = List<Text>(), citations = List<Text>()
-  for number, year in @years { papers.push("p{number},{year}") }
+// How many words a paper's authors and title have. The longest have to be cut short in a label.
+pub table Wordiness | words: Size {
+  bare              | 0
+  brief             | 1
+  wordy             | 5
+  endless           | 30
+}
+
+pub fn Sample.field(self, wordiness: [Wordiness] = []) -> Field {
+  var papers = "id,year,authors,title\n", citations = List<Text>()
+  for number, year in @years {
+    words = "Mist and ".repeat(wordiness.get(number)?.words else 0)
+    papers.add("p{number},{year},{words},{words}\n")
+  }
+
   for (a, b) in @citations {
     citations.push(if @may_have_circles { "p{a}>p{b}" } else { "p{min(a, b)}>p{max(a, b)}" })
   }
 
-  field_of(papers.join(" "), citations.join(" "))
+  with_routes(papers, citations.join(" "))
 }
 
 // Takes papers as "a,1990 b,1991 c,1992", and routes as "a>b>c", in which b cites a and c cites b.
 pub fn field_of(papers: Str, routes: Str) -> Field {
+  with_routes("id,year\n{papers.words().list().join("\n")}", routes)
+}
+
+fn with_routes(papers_csv: Str, routes: Str) -> Field {
   var citations = "cited,citing\n"
   for route in routes.words() {
     ids = route.split('>').list()
     for at in 1..ids.size { citations.add("{ids[at - 1]},{ids[at]}\n") }
   }
 
-  var result = field.read_papers("id,year\n{papers.words().list().join("\n")}")
+  var result = field.read_papers(papers_csv)
   result.read_citations(citations)
   result
 }

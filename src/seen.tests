@@ -1,7 +1,27 @@
 // What a reader sees in a picture, taken from the SVG's text alone.
 import html
+import ./lettering
 
 pub data Point { x: Int, y: Int }
+pub data Area { left: Int, top: Int, right: Int, bottom: Int }
+
+pub fn Area.overlaps(self, other: Area) -> Bool {
+  @left < other.right and other.left < @right and @top < other.bottom and other.top < @bottom
+}
+
+pub fn Area.holds(self, other: Area) -> Bool {
+  @left <= other.left and other.right <= @right and @top <= other.top and other.bottom <= @bottom
+}
+
+// The area between two points, and `reach` beyond them on every side.
+fn around(a: Point, b: Point, reach: Int) -> Area {
+  Area {
+    left: min(a.x, b.x) - reach,
+    top: min(a.y, b.y) - reach,
+    right: max(a.x, b.x) + reach,
+    bottom: max(a.y, b.y) + reach,
+  }
+}
 
 pub data SeenStop {
   center: Point,
@@ -9,13 +29,24 @@ pub data SeenStop {
   badge: Text = "",
   share: Text = "",
   is_marked: Bool = false,
+  dots: List<Area> = [],
+  lines: List<Area> = [],   // Each line of its label.
+  frames: List<Area> = [],  // Any boxes around its label.
 }
 
 pub data SeenLink { points: List<Point>, thickness: F64, tip: Text = "" }
-pub data Band { top: Int, year: Text }
-pub data Seen { stops: List<SeenStop> = [], links: List<SeenLink> = [], bands: List<Band> = [] }
+pub data Band { area: Area, year: Text, lettering: Area }
+pub data Seen { page: Area, stops: List<SeenStop>, links: List<SeenLink>, bands: List<Band> }
 
 pub fn SeenStop.name(self) -> Text { @tip.cut_text(" (").0 }
+
+pub fn SeenStop.areas(self) -> List<Area> { @dots + @lines + @frames }
+
+// The area of each straight stretch.
+pub fn SeenLink.areas(self) -> List<Area> {
+  reach = (@thickness / 2.0).ceil().to_int() else panic("a line is thin")
+  List.filled_by(@points.size - 1, at => around(@points[at], @points[at + 1], reach))
+}
 
 pub fn Seen.stop_at(self, point: Point) -> read SeenStop {
   @stops.first_where(stop => stop.center == point) else panic("there's a stop at that point")
@@ -23,12 +54,19 @@ pub fn Seen.stop_at(self, point: Point) -> read SeenStop {
 
 pub fn look_at(svg: Str) -> Seen {
   tokens = html.tokens(svg)
-  var seen = Seen {}, band_top = 0
+  [:start(root), ..] = tokens[..] else panic("it starts with a tag")
+  origin = Point { x: 0, y: 0 }
+  var seen = Seen { page: read_box(root, origin), stops: [], links: [], bands: [] }
+  var last_box = seen.page
   for at, token in tokens {
     :start(tag) = token else continue
-    if tag.name == "rect" { band_top = number(tag, "y") }
+    if tag.name == "rect" { last_box = read_box(tag, origin) }
     match tag.get("class") else "" {
-      "year" => seen.bands.push(Band { top: band_top, year: text_after(tokens, at) })
+      "year" => seen.bands.push(Band {
+        area: last_box,
+        year: text_after(tokens, at),
+        lettering: read_line(tag, text_after(tokens, at), origin),
+      })
       "stop" => seen.stops.push(read_stop(tag, tokens[at + 1..]))
       "link" => seen.links.push(SeenLink {
         points: read_path(attribute(tag, "d")),
@@ -49,13 +87,41 @@ fn read_stop(group: html.Tag, tokens: [html.Token]) -> SeenStop {
     if token is :end(name) and name == "g" { break }
     :start(tag) = token else continue
     text = text_after(tokens, at)
-    if tag.name == "title" { stop.tip = text }
-    if tag.name == "tspan" { stop.share = text }
-    if tag.get("text-anchor") == "middle" { stop.badge = text }
     if tag.get("class") == "not-cited" { stop.is_marked = true }
+    match tag.name {
+      "title" => stop.tip = text
+      "circle" => stop.dots.push(around(stop.center, stop.center, number(tag, "r") + 2))
+      "rect" => stop.frames.push(read_box(tag, stop.center))
+      "text" if tag.get("text-anchor") == "middle" => stop.badge = text
+      "text" => stop.lines.push(read_line(tag, text, stop.center))
+      "tspan" => {
+        stop.share = text
+        stop.lines[stop.lines.size - 1].right += number(tag, "dx") + text_width(tag, text)
+      }
+      else => panic("a stop has only those parts")
+    }
   }
 
   stop
+}
+
+fn read_box(tag: html.Tag, origin: Point) -> Area {
+  left = origin.x + number(tag, "x")
+  top = origin.y + number(tag, "y")
+  Area { left, top, right: left + number(tag, "width"), bottom: top + number(tag, "height") }
+}
+
+// Letters reach about four fifths of the font's size above their baseline, and a fifth below it.
+fn read_line(tag: html.Tag, text: Str, origin: Point) -> Area {
+  size = number(tag, "font-size")
+  left = origin.x + number(tag, "x")
+  bottom = origin.y + number(tag, "y") + size.ceil_div(5)
+  Area { left, top: bottom - size, right: left + text_width(tag, text), bottom }
+}
+
+fn text_width(tag: html.Tag, text: Str) -> Int {
+  tenths = if tag.get("font-weight") == "bold" { 11 } else { 10 }
+  (lettering.width(text.replace("\n", " ")) * number(tag, "font-size") * tenths).ceil_div(1000)
 }
 
 // Returns the points that a path goes through, with each rounded corner taken as a square one.
