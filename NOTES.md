@@ -34,5 +34,7 @@
 - A paper may cite one from a later year. The report and the picture say how often that happens.
   Both papers stay in their years, and the numbers on the main chain give its true order.
 - A branch may hang from a stronger branch, never rejoin, or run wholly apart from the main chain.
+- A long label is shortened with "…". If a font or a script is wider than was estimated, the label
+  is cut off at its lane's edge.
 - A year with nothing to show has no row. Percentages are rounded down.
 - If `--svg` and `--counts` name one file, the picture is saved and the counts are refused.

@@ -7,8 +7,10 @@ fn char_width(c: Char) -> Int {
     'i' | 'j' | 'l' | '\'' => 24
     ' ' | 'f' | 't' | 'I' | '.' | ',' | ':' | ';' | '/' => 28
     'r' | '-' | '(' | ')' => 34
-    'm' | 'w' => 84
-    'M' | 'W' | '@' | '%' | '—' | '…' => 100
+    'm' | 'w' | 'ŵ' | '©' | '®' | '¼'..='¾' | '∞' | 'π' | 'ψ' | 'ω' | 'ώ' => 84
+    'ж' | 'м' | 'ф' | 'ш' | 'щ' | 'ы' | 'ю' | 'њ' => 84
+    'M' | 'W' | 'Ŵ' | 'Æ' | 'æ' | 'Œ' | 'œ' | '@' | '%' | '‰' | '—' | '…' | '™' | '←' | '→' => 100
+    'Ђ' | 'Љ' | 'љ' | 'Њ' | 'Ћ' | 'Ж' | 'Ш' | 'Щ' | 'Ы' | 'Ю' => 100
     'A'..='Z' | '&' => 75
     '!'..='~' => 56
     else => unicode.char_width(c) * if unicode.is_upper(c) { 80 } else { 62 }
@@ -47,6 +49,7 @@ fn bytes_that_fit(text: Str, max_width: Int) -> Size {
 
 expect fit("a\n b", 999) == "a b"
 expect fit("aaaaaa", 300) == "aaa…"
+expect fit("шшшш", 300) == "шш…"
 expect fit_two_lines(" ", 300).is_empty()
 expect fit_two_lines("aa bb cc dd ee", 300) == ["aa bb", "cc d…"]
 expect fit_two_lines("霧霧霧", 300) == ["霧霧", "霧"]

@@ -13,6 +13,7 @@ const margin = 24
 const year_width = 84
 const label_indent = 22
 const lane_width = label_indent + label.width + 28
+const label_bleed = 10  // How far a label may overrun its estimated width before it's cut off.
 const heading_height = 26
 const note_height = 13
 const track_height = 9
@@ -209,7 +210,10 @@ fn highlight(height: Int) -> Html {
     """
 }
 
+// An inner svg cuts off whatever leaves it, so no font or script can make a label cover another.
 fn label_text(words: Label) -> Html {
+  (left, top) = (label_indent - 4, -heading_height / 2)
+  (width, height) = (label.width + 4 + label_bleed, label_height(words))
   var notes = List<Html>()
   for at, note in words.notes {
     notes.push("""
@@ -218,7 +222,8 @@ fn label_text(words: Label) -> Html {
   }
 
   """
+    <svg class="label" x="{left}" y="{top}" width="{width}" height="{height}" viewBox="{left} {top} {width} {height}">
     <text x="{label_indent}" y="4" font-size="{label.heading_size}" font-weight="bold" fill="{ink}">{words.heading}
-    <tspan dx="2" font-size="{label.note_size}" font-weight="normal" fill="{muted}">{words.share}</tspan></text>{notes}
+    <tspan dx="2" font-size="{label.note_size}" font-weight="normal" fill="{muted}">{words.share}</tspan></text>{notes}</svg>
     """
 }

@@ -45,6 +45,7 @@ fn expect_nothing_covered(svg: Str) {
     areas = stop.areas()
     for other in shown.stops[..at] { expect not overlap(areas, other.areas()) }
     expect not overlap(stop.dots, stop.lines + stop.frames)
+    expect stop.frames.size == if stop.is_marked { 2 } else { 1 }
     for number, line in stop.lines {
       expect not overlap([line], stop.lines[..number])
       expect stop.frames.all(frame => frame.holds(line))

@@ -31,7 +31,7 @@ pub data SeenStop {
   is_marked: Bool = false,
   dots: List<Area> = [],
   lines: List<Area> = [],   // Each line of its label.
-  frames: List<Area> = [],  // Any boxes around its label.
+  frames: List<Area> = [],  // Where its label is cut off, and any highlight behind it.
 }
 
 pub data SeenLink { points: List<Point>, thickness: F64, tip: Text = "" }
@@ -91,7 +91,7 @@ fn read_stop(group: html.Tag, tokens: [html.Token]) -> SeenStop {
     match tag.name {
       "title" => stop.tip = text
       "circle" => stop.dots.push(around(stop.center, stop.center, number(tag, "r") + 2))
-      "rect" => stop.frames.push(read_box(tag, stop.center))
+      "rect" | "svg" => stop.frames.push(read_box(tag, stop.center))
       "text" if tag.get("text-anchor") == "middle" => stop.badge = text
       "text" => stop.lines.push(read_line(tag, text, stop.center))
       "tspan" => {

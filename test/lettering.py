@@ -1,0 +1,69 @@
+#!/usr/bin/env python3
+"""Has a browser measure the labels, since the other tests only know the program's own estimates."""
+import csv
+import html
+import json
+import os
+import re
+import shutil
+import subprocess
+import sys
+
+# Latin, Greek, Cyrillic, and common punctuation and signs.
+RANGES = ["!~", "¡¬", "®ž", "ΑΡ", "Σώ", "Ёџ", "–—", "‘”", "†•", "‰‰", "™™", "←↓", "∞∞", "≤≥"]
+CHARACTERS = [chr(code) for first, last in RANGES for code in range(ord(first), ord(last) + 1)]
+
+# Lists each line of a label that isn't wholly inside the area that the label is cut off at.
+MEASURE = """
+const cut = [];
+const lines = document.querySelectorAll(".stop text:not([text-anchor])");
+for (const line of lines) {
+  const box = line.getBBox();
+  const area = line.closest(".label").viewBox.baseVal;
+  const fits = box.x >= area.x && box.x + box.width <= area.x + area.width
+    && box.y >= area.y && box.y + box.height <= area.y + area.height;
+  if (!fits) cut.push(line.textContent);
+}
+const pen = document.createElement("canvas").getContext("2d");
+pen.font = "1000px " + document.querySelector("svg").getAttribute("font-family");
+const has_font = Math.round(pen.measureText("Wi").width / 10) == 117;
+document.body.textContent = JSON.stringify({cut, lines: lines.length, has_font});
+"""
+
+
+def skip(reason):
+    with open(os.environ["SKIP_FILE"], "w") as file:
+        file.write(reason)
+    sys.exit(0)
+
+
+def draw_chain(texts):
+    """Draws one chain of papers, each with one of the texts as its authors and its title."""
+    with open("papers.csv", "w", encoding="utf-8", newline="") as papers:
+        rows = [(number, number, text, text) for number, text in enumerate(texts)]
+        csv.writer(papers).writerows([("id", "year", "authors", "title"), *rows])
+    with open("citations.csv", "w") as citations:
+        citations.write("citing,cited\n")
+        citations.writelines(f"{number},{number - 1}\n" for number in range(1, len(texts)))
+    command = [os.environ["PROGRAM"], "papers.csv", "citations.csv", "--svg", "a.svg"]
+    subprocess.run(command, check=True, stdout=subprocess.DEVNULL)
+    with open("a.svg", encoding="utf-8") as svg:
+        return svg.read()
+
+
+def measure(svg):
+    browser = shutil.which("chromium") or skip("Chromium isn't installed")
+    with open("page.html", "w", encoding="utf-8") as page:
+        page.write(f"<!doctype html><meta charset=utf-8><body>{svg}<script>{MEASURE}</script>")
+    # Chromium's sandbox doesn't start as root, and the page is this script's own.
+    options = "--headless --no-sandbox --user-data-dir=profile --dump-dom page.html"
+    page = subprocess.run([browser, *options.split()], capture_output=True, check=True, timeout=100)
+    return json.loads(html.unescape(re.search("<body>(.*)</body>", page.stdout.decode(), re.S)[1]))
+
+
+# No mix of characters is underestimated by more than a line of the worst one.
+measured = measure(draw_chain([character * 200 for character in CHARACTERS]))
+if not measured["has_font"]:
+    skip("no font here has Helvetica's widths")
+assert measured["lines"] == 3 * len(CHARACTERS), measured["lines"]
+assert not measured["cut"], sorted({line[0] for line in measured["cut"]})
