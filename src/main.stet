@@ -10,6 +10,10 @@ import ./report
 import ./sheet
 import ./survey { Survey }
 
+// Only `save` changes a file, and only `run` calls it.
+claim never uses files except [io.read_text, io.is_same_file, save]
+claim never uses save except [run]
+
 // Finds the chain of papers that carries the most citation routes through a field.
 data Options {
   papers: cli.File,  // CSV with the columns id, year and, if you like, authors and title
@@ -74,12 +78,24 @@ fn check_outputs(options: Options) {
 }
 
 fn save(file: cli.File, text: Str) {
+  claim never uses files except [io.save_or_print]
+  claim before io.save_or_print(out, _) { identical(out, file.path()) }
+
   io.save_or_print(file.path(), add => add(text)) catch e {
     fail Failure.write_failed(e.unquoted())
   }
 }
 
 fn run(options: Options) {
+  // Nothing is saved until the system has said that it's a different file from each input.
+  claim before save(file, _) {
+    io.is_same_file(file.path(), options.papers.path()) returned false
+      and io.is_same_file(file.path(), options.citations.path()) returned false
+      and if options.references is some(references) {
+        io.is_same_file(file.path(), references.path()) returned false
+      }
+  }
+
   found = read_and_survey(options)
   check_outputs(options)
   if options.svg is some(file) { save(file, picture.draw(found, options.title)) }

@@ -1,4 +1,5 @@
 // These tests run the real main on a simulated machine.
+import file_details
 import random
 import server/scenarios { CommandResult, check_all_or_nothing, read_file, run_command, write_file }
 
@@ -125,6 +126,32 @@ test "an input is never overwritten" with scenarios {
     expect run_command("papers cites --references refs {output} ./{input}")
       == refusal(2, "saving ./{input} would overwrite {input}")
     expect read_file(input) == before
+  })
+}
+
+test "an input is never overwritten through a link, and then nothing is saved" with scenarios {
+  target: Path = each("papers", "cites", "refs")
+  input: Text = "{target}"
+  outputs = each("--svg link --counts other", "--svg other --counts link")
+  is_hard = each(false, true)
+  with_tool(() => {
+    write_file("refs", "a")
+    before = read_file(input)
+    if is_hard {
+      file_details.make_hard_link(target, "link")
+    } else {
+      file_details.make_symlink(target, "link")
+    }
+
+    expect run_command("papers cites --references refs {outputs}")
+      == refusal(2, "saving link would overwrite {input}")
+
+    // Nor when it's the input that's named by the link.
+    inputs = "papers cites --references refs".replace(input, "link")
+    expect run_command("{inputs} --svg {input}")
+      == refusal(2, "saving {input} would overwrite link")
+    expect read_file(input) == before
+    expect read_file("other") is none
   })
 }
 

@@ -1,0 +1,39 @@
+#!/bin/sh
+# Tries to overwrite each input by each of its other names, on a real disk.
+set -e
+
+mkdir kept sub
+printf 'id,year\na,1990\nb,1991\n' > kept/papers
+printf 'citing,cited\nb,a\n' > kept/citations
+printf 'a\n' > kept/references
+cp kept/* .
+ln -s . here
+
+run() { "$PROGRAM" papers citations --references references "$@"; }
+
+expect_refusal() {
+  code=0
+  run "$@" 2> errors || code=$?
+  test "$code" = 2
+  grep -q "would overwrite $input\$" errors
+  cmp "$input" "kept/$input" >&2
+}
+
+for input in papers citations references; do
+  ln -sf "$input" symbolic
+  ln -sf symbolic twice
+  ln -f "$input" hard
+  for option in --svg --counts; do
+    for name in symbolic twice hard "here/$input" "sub/../$input" "$PWD/$input"; do
+      expect_refusal "$option" "$name"
+    done
+    expect_refusal "$option" /dev/stdout >> "$input"
+  done
+done
+
+# A copy of an input is another file, so it's replaced, and a link to it is followed.
+cp papers copy
+ln -sf copy symbolic
+run --svg symbolic > report
+grep -q '^<svg ' copy
+cmp papers kept/papers
