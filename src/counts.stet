@@ -4,11 +4,7 @@ import ./survey { Survey }
 
 // A citation within a group has no count, and names the group instead.
 pub fn write(survey: Survey) -> Text {
-  var node_of = List.filled(survey.field.papers.size, Size(0))
-  for at, node in survey.routes.network.nodes {
-    for paper in node.papers { node_of[paper] = at }
-  }
-
+  node_of = survey.routes.network.node_of
   var out = csv.Writer.for_programs(',', line_ending: :lf)
   out.write_row(["citing", "cited", "routes", "within"])
   for citation in survey.field.citations {

@@ -1,6 +1,6 @@
 import ./samples { Sample, field_of, paper_count }
 
-fn Network.node_of(self, paper: Size) -> Size {
+fn Network.node_with(self, paper: Size) -> Size {
   @nodes.find_where(node => node.papers.has(paper)) else panic("every paper has a node")
 }
 
@@ -30,7 +30,7 @@ test "two papers share a node exactly when each leads to the other" (sample: Sam
   expect network.nodes.sum(node => node.papers.size) == paper_count
   for a in 0..paper_count {
     for b in 0..paper_count {
-      expect (network.node_of(a) == network.node_of(b)) == (leads[a][b] and leads[b][a])
+      expect (network.node_with(a) == network.node_with(b)) == (leads[a][b] and leads[b][a])
     }
   }
 }
