@@ -1,5 +1,6 @@
 // Finds the main chain: the route whose links' counts add up to the most.
 import big { Nat }
+import ./listing { is_route, leads_to_latest }
 import ./network { Network }
 import ./routes { Routes, ways_in, ways_on }
 
@@ -9,17 +10,6 @@ part proofs/main_chain
 pub data Chain { nodes: List<Size>, total: Nat }
 
 pub data Candidate { node: Size, weight: Nat }
-
-pub spec fn is_route(network: Network, nodes: [Size]) -> Bool {
-  nodes.size > 1 and leads_to_latest(network, nodes) and network.nodes[nodes[0]].earlier.is_empty()
-}
-
-spec fn leads_to_latest(network: Network, nodes: [Size]) -> Bool {
-  if nodes.is_empty() or nodes[0] >= network.nodes.size { return false }
-  later = network.nodes[nodes[0]].later
-  if nodes.size == 1 { return later.is_empty() }
-  later.has(nodes[1]) and leads_to_latest(network, nodes[1..])
-}
 
 pub spec fn total_count(network: Network, nodes: [Size]) -> Int {
   if nodes.size < 2 { return 0 }

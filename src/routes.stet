@@ -1,7 +1,13 @@
 // Counts routes. A route follows links from an earliest node, which cites nothing, to a latest one,
 // which nothing cites.
 import big { Nat }
-import ./network { Network }
+import ./listing {
+  all_routes, each_after, routes_along, routes_from, routes_through, starts_at, tails, tails_by,
+  uses_link,
+}
+import ./network { Network, has_no_repeats }
+
+part proofs/routes
 
 // The number of ways to reach this node from an earliest one.
 pub spec fn ways_in(network: Network, node: Int) -> Int {
@@ -107,7 +113,11 @@ fn add_up(ways: [Nat], neighbors: [Size]) -> Nat {
 // The number of routes that use the link between these nodes.
 pub fn Routes.along(self, cited: Size, citing: Size) -> Nat {
   claim result.value() == ways_in(@network, cited) * ways_on(@network, citing)
+  claim if @network.nodes[cited].later.has(citing) {
+    result.value() == routes_along(@network, cited, citing)
+  }
 
+  proof product_counts_routes_along(@network, cited, citing)
   @inward[cited].mul(@onward[citing])
 }
 
@@ -120,13 +130,21 @@ pub fn Routes.through(self, node: Size) -> Nat {
       ways_in(@network, node) * ways_on(@network, node)
     }
 
+  claim result.value() == routes_through(@network, node)
+
+  proof product_counts_routes_through(@network, node)
   if @network.nodes[node].is_isolated() { Nat.zero() } else { @inward[node].mul(@onward[node]) }
 }
 
 // The number of routes in the whole network.
 pub fn Routes.in_all(self) -> Nat {
+  claim result.value() == all_routes(@network).size
+
   var sum = Nat.zero()
   for at, node in @network.nodes {
+    invariant sum.value() == routes_from(@network, at).size
+
+    proof ways_on_counts_tails(@network, at)
     if node.starts_routes() { sum = sum.add(@onward[at]) }
   }
 
