@@ -71,7 +71,7 @@ fn remarks(survey: Survey) -> List<Note> {
 
   if survey.field.warning() is some(text) { notes.push(Note { text: "{text}." }) }
   submitted = survey.manuscript else return notes
-  missed = survey.prominent().sum(node => survey.overlooked(node).size)
+  missed = survey.omissions().size
   verdict = if missed == 0 {
     "The manuscript cites every prominent paper"
   } else {

@@ -1,8 +1,8 @@
 // Finds the main chain: the route whose links' counts add up to the most.
 import big { Nat }
-import ./listing { is_route, leads_to_latest }
+import ./listing { is_route, leads_to_latest, routes_along }
 import ./network { Network }
-import ./routes { Routes, ways_in, ways_on }
+import ./routes { Routes }
 
 part proofs/main_chain
 
@@ -13,7 +13,7 @@ pub data Candidate { node: Size, weight: Nat }
 
 pub spec fn total_count(network: Network, nodes: [Size]) -> Int {
   if nodes.size < 2 { return 0 }
-  ways_in(network, nodes[0]) * ways_on(network, nodes[1]) + total_count(network, nodes[1..])
+  routes_along(network, nodes[0], nodes[1]) + total_count(network, nodes[1..])
 }
 
 spec fn ranks_first(network: Network, a: Size, b: Size) -> Bool {
@@ -31,17 +31,21 @@ pub spec fn is_preferred(network: Network, a: [Size], b: [Size]) -> Bool {
     or (total_count(network, a) == total_count(network, b) and wins_tie(network, a, b))
 }
 
+// Whether it's a route with the right total, and is preferred to every route.
+pub spec fn is_main_chain(network: Network, chain: Chain) -> Bool {
+  is_route(network, chain.nodes)
+    and chain.total.value() == total_count(network, chain.nodes)
+    and every other: List<Size> {
+      if is_route(network, other) { is_preferred(network, chain.nodes, other) }
+    }
+}
+
 // Returns none if there are no routes.
 pub fn find(routes: Routes) -> Chain? {
   claim if result is some(chain) {
-    is_route(routes.network, chain.nodes)
-      and chain.total.value() == total_count(routes.network, chain.nodes)
-  }
-
-  claim every other: List<Size> {
-    if is_route(routes.network, other) {
-      result is some(chain) and is_preferred(routes.network, chain.nodes, other)
-    }
+    is_main_chain(routes.network, chain)
+  } else {
+    every other: List<Size> { not is_route(routes.network, other) }
   }
 
   steps = best_steps(routes)

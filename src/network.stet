@@ -190,5 +190,8 @@ fn sort_without_repeats(edit nodes: List<Size>, ranks: [Size]) {
 
 // Returns all the nodes, by rank.
 pub fn Network.by_rank(self) -> List<Size> {
+  claim every node: Size { result.has(node) == (node < @nodes.size) }
+  claim has_no_repeats(result)
+
   List.filled_by(@nodes.size, node => Size(node)).sorted_by(node => @nodes[node].rank())
 }

@@ -72,11 +72,10 @@ fn group_section(survey: Survey, node: Size) -> Text {
 
 fn overlooked_section(survey: Survey) -> Text {
   var rows = List<List<Text>>()
-  for node in survey.prominent() {
-    for member in survey.overlooked(node) {
-      paper = survey.field.papers[member]
-      rows.push(["", survey.share(node), "{paper.year}", paper.id, paper.describe()])
-    }
+  for omitted in survey.omissions() {
+    paper = survey.field.papers[omitted]
+    share = survey.share(survey.routes.network.node_of[omitted])
+    rows.push(["", share, "{paper.year}", paper.id, paper.describe()])
   }
 
   if rows.is_empty() { return line("The manuscript cites every prominent paper") }

@@ -10,7 +10,7 @@ import ./network { Network, has_no_repeats }
 part proofs/routes
 
 // The number of ways to reach this node from an earliest one.
-pub spec fn ways_in(network: Network, node: Int) -> Int {
+spec fn ways_in(network: Network, node: Int) -> Int {
   decreases (node, 1, 0)
 
   if not 0 <= node < network.nodes.size { return 0 }
@@ -28,7 +28,7 @@ spec fn ways_in_by(network: Network, node: Int, links: Int) -> Int {
 }
 
 // The number of ways to go on from this node to a latest one.
-pub spec fn ways_on(network: Network, node: Int) -> Int {
+spec fn ways_on(network: Network, node: Int) -> Int {
   decreases (network.nodes.size - node, 1, 0)
 
   if not 0 <= node < network.nodes.size { return 0 }

@@ -2,9 +2,10 @@
 import big { Nat }
 import ./branches { Branch }
 import ./field { Field, Paper }
-import ./main_chain { Chain }
+import ./listing { all_routes, is_route, routes_through }
+import ./main_chain { Chain, is_main_chain }
 import ./manuscript { Manuscript }
-import ./network { Network, Node }
+import ./network { Network, Node, has_no_repeats, is_network_of }
 import ./routes { Routes }
 import ./wording
 
@@ -23,8 +24,34 @@ pub type Survey {
   pub readonly branches: List<Branch>,
   pub readonly groups: Map<Size, Int>,  // Each group's node and its number, from 1, by rank.
 }
+  claim is_network_of(@routes.network, @field)
+  claim @route_count.value() == all_routes(@routes.network).size
+  claim is_main_chain(@routes.network, @main)
+
+// On the main chain, or on at least the chosen share of all routes.
+pub spec fn deserves_citing(survey: Survey, node: Size) -> Bool {
+  network = survey.routes.network
+  survey.main.nodes.has(node)
+    or 100 * routes_through(network, node) >= survey.settings.prominent * all_routes(network).size
+}
+
+pub spec fn is_omitted(survey: Survey, paper: Size) -> Bool {
+  node = survey.routes.network.node_of.get(paper) else return false
+  deserves_citing(survey, node) and survey.manuscript is some(new) and not new.cited.has(paper)
+}
 
 pub fn Survey.of(take field: Field, take manuscript: Manuscript?, settings: Settings) -> Survey {
+  claim if succeeds {
+    identical(result.field, old field)
+      and identical(result.manuscript, old manuscript)
+      and result.settings == settings
+  }
+
+  // A field that has a route is never refused.
+  claim if fails {
+    every nodes: List<Size> { not is_route(Network.of(old field), nodes) }
+  }
+
   routes = Routes.count(Network.of(field))
   main = main_chain.find(routes) else fail NoRoutes {}
   route_count = routes.in_all()
@@ -43,9 +70,7 @@ fn number_groups(network: Network) -> Map<Size, Int> {
 }
 
 fn Survey.is_prominent(self, node: Size) -> Bool {
-  claim result
-    == (@main.nodes.has(node)
-      or 100 * @routes.through(node).value() >= @settings.prominent * @route_count.value())
+  claim result == deserves_citing(self, node)
 
   needed = @route_count.mul(Nat.from_u64(u64(@settings.prominent)))
   @routes.through(node).mul(Nat.from_u64(100)).compare(needed) >= 0 or @main.nodes.has(node)
@@ -53,6 +78,12 @@ fn Survey.is_prominent(self, node: Size) -> Bool {
 
 // The prominent nodes, by rank.
 pub fn Survey.prominent(self) -> List<Size> {
+  claim every node: Size {
+    result.has(node) == (node < @routes.network.nodes.size and deserves_citing(self, node))
+  }
+
+  claim has_no_repeats(result)
+
   @routes.network.by_rank().filter(node => @is_prominent(node))
 }
 
@@ -71,9 +102,35 @@ pub fn Survey.overlooked(self, node: Size) -> List<Size> {
     every paper in @node(node).papers { new.cited.has(paper) or result.has(paper) }
   }
 
+  claim every paper: Size {
+    result.has(paper) == (@routes.network.node_of.get(paper) == node and is_omitted(self, paper))
+  }
+
+  claim has_no_repeats(result)
+
   submitted = @manuscript else return []
   if not @is_prominent(node) { return [] }
   @node(node).papers.filter(paper => not submitted.cited.has(paper))
+}
+
+// All the prominent papers that the manuscript doesn't cite, by the rank of their nodes.
+pub fn Survey.omissions(self) -> List<Size> {
+  claim every paper: Size { result.has(paper) == is_omitted(self, paper) }
+  claim has_no_repeats(result)
+
+  nodes = @prominent()
+  var papers = List<Size>()
+  for at, node in nodes {
+    invariant has_no_repeats(papers)
+    invariant every paper: Size {
+      papers.has(paper)
+        == (is_omitted(self, paper) and nodes[..at].has(@routes.network.node_of[paper]))
+    }
+
+    papers.append(@overlooked(node))
+  }
+
+  papers
 }
 
 pub fn Survey.node(self, node: Size) -> read Node { @routes.network.nodes[node] }

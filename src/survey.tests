@@ -4,12 +4,7 @@ import ./samples { PaperNumber, Sample, diamonds, field_of }
 fn overlooked_ids(field: Field, references: Str?, prominent: Percent) -> List<Text> {
   cited = references.map(text => manuscript.read_references(text, field))
   survey = Survey.of(field, cited, Settings { branches: 0, prominent })
-  var ids = List<Text>()
-  for node in survey.prominent() {
-    for paper in survey.overlooked(node) { ids.push(field.papers[paper].id) }
-  }
-
-  ids.sorted()
+  survey.omissions().map(paper => copy field.papers[paper].id).sorted()
 }
 
 test "the main chain is always prominent, and another paper from the given share up" {

@@ -4,7 +4,7 @@ part of main_chain
 // The total from `from` to the end, if it goes to `next` and follows the steps from there.
 spec fn total_by(network: Network, steps: [Step], from: Int, next: Size) -> Int {
   rest = if next < steps.size { steps[next].total.value() } else { 0 }
-  ways_in(network, from) * ways_on(network, next) + rest
+  routes_along(network, from, next) + rest
 }
 
 spec fn is_ahead(network: Network, a: Size, a_total: Int, b: Size, b_total: Int) -> Bool {
