@@ -22,8 +22,18 @@ pub type Field {
 
 // Returns a field with the papers in this CSV text, and no citations yet.
 pub fn read_papers(text: Str) -> Field {
+  // The stated order for ties.
+  claim if succeeds {
+    every at in 1..result.papers.size {
+      (a, b) = (result.papers[at - 1], result.papers[at])
+      a.year < b.year or (a.year == b.year and id_key(a.id) <= id_key(b.id))
+    }
+  }
+
   var keyed = List<(Text, Paper)>(), lines = Map<Text, Int>()
   sheet.each_row(text, ["id", "year"], ["authors", "title"], row => {
+    invariant every entry in keyed { entry.0 == id_key(entry.1.id) }
+
     paper = read_paper(row)
     key = id_key(paper.id)
     if lines.get(key) is some(first) {
@@ -36,8 +46,11 @@ pub fn read_papers(text: Str) -> Field {
 
   keyed.sort_by(((key, paper)) => (paper.year, key[..]))
   var field = Field { papers: [], citations: [], positions: Map() }
-  for (key, paper) in take keyed {
-    field.positions[key] = field.papers.size
+  spec sorted = keyed
+  for at, (key, paper) in take keyed {
+    invariant field.papers.size == at, every done in 0..at { field.papers[done] == sorted[done].1 }
+
+    field.positions[key] = at
     field.papers.push(paper)
   }
 

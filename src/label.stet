@@ -1,7 +1,7 @@
 // What the picture says beside each node.
 import ./field { Paper }
 import ./lettering
-import ./survey { Survey }
+import ./survey { Survey, is_omitted }
 
 // These are in pixels.
 pub const width = 196
@@ -16,6 +16,8 @@ pub data Note { text: Text, is_warning: Bool = false }
 pub data Label { heading: Text, share: Text, notes: List<Note>, is_marked: Bool }
 
 pub fn Label.of(survey: Survey, node: Size) -> Label {
+  claim result.is_marked == any paper in survey.node(node).papers { is_omitted(survey, paper) }
+
   overlooked = survey.overlooked(node)
   paper = survey.first_paper(node)
   is_group = survey.node(node).is_group()

@@ -2,7 +2,7 @@
 // lane 0 to itself, and a branch has a lane beside it for as long as it lasts. A link only changes
 // lanes in the gap between two rows, so it never crosses a label. Gap n is just above row n.
 import ./branches { Branch }
-import ./survey { Survey }
+import ./survey { Survey, deserves_citing }
 
 // A prominent node that's on no chain stands `alone`.
 pub type Line = main | branch(Size) | alone
@@ -17,6 +17,11 @@ pub data Layout {
 }
 
 pub fn Layout.of(survey: Survey) -> Layout {
+  // Every prominent node gets a place, so that it can be marked.
+  claim every node in 0..survey.routes.network.nodes.size {
+    if deserves_citing(survey, node) { result.stops.has(node) }
+  }
+
   var layout = Layout { years: [], stops: Map(), links: [] }
   layout.add_stops(survey.main.nodes, :main)
   for at, branch in survey.branches { layout.add_stops(branch.own, :branch(at)) }
@@ -30,6 +35,10 @@ pub fn Layout.of(survey: Survey) -> Layout {
 }
 
 fn Layout.add_stops(edit self, nodes: [Size], line: Line) {
+  claim every node: Size {
+    @stops.has(node) == ((old @stops).has(node) or nodes.has(node))
+  }
+
   for node in nodes { @stops[node] = Stop { line, row: 0, lane: 0 } }
 }
 
@@ -38,6 +47,8 @@ pub fn Layout.stop(self, node: Size) -> edit Stop {
 }
 
 fn Layout.choose_rows(edit self, survey: Survey) {
+  claim every node: Size { @stops.has(node) == (old @stops).has(node) }
+
   nodes = @stops.keys().sorted_by(node => (survey.first_paper(node).year, node))
   for same_year in nodes.chunks_by(node => survey.first_paper(node).year) {
     @add_year(survey, same_year)
@@ -47,6 +58,8 @@ fn Layout.choose_rows(edit self, survey: Survey) {
 // A year gets enough rows to put each node below those that it cites, and below those before it on
 // its line. `nodes` is in order, so cited nodes come first.
 fn Layout.add_year(edit self, survey: Survey, nodes: [Size]) {
+  claim every node: Size { @stops.has(node) == (old @stops).has(node) }
+
   first_row = @years.size
   var rows = Map<Size, Size>(), last_rows = Map<Line, Size>()
   for node in nodes {
@@ -82,6 +95,8 @@ fn Layout.gap_beside(self, node: Size, toward: Size) -> Size {
 }
 
 fn Layout.choose_lanes(edit self, sides: [Branch]) {
+  claim every node: Size { @stops.has(node) == (old @stops).has(node) }
+
   var lanes = Lanes { taken: Map() }
   for branch in sides {
     parent = branch.leaves else branch.joins
