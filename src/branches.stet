@@ -3,6 +3,7 @@
 // The strongest branch is the one with the greatest total count.
 import big { Nat }
 import ./main_chain { Candidate, Chain, keep_heavier }
+import ./network { Network, are_linked, is_link }
 import ./routes { Routes }
 
 pub data Branch {
@@ -11,6 +12,14 @@ pub data Branch {
   joins: Size?,     // Where it joins one of them, if it does.
   total: Nat,
 } where own.size > 0
+
+// Whether it follows real links, and adds none of the main chain's nodes.
+pub spec fn is_side_branch(network: Network, main: Chain, branch: Branch) -> Bool {
+  are_linked(network, branch.own)
+    and (if branch.leaves is some(node) { is_link(network, node, branch.own[0]) })
+    and (if branch.joins is some(node) { is_link(network, branch.own[branch.own.size - 1], node) })
+    and every node in branch.own { not main.nodes.has(node) }
+}
 
 // The whole branch, including the nodes that it leaves and joins.
 pub fn Branch.chain(self) -> Chain {
@@ -29,26 +38,40 @@ pub fn letter(position: Size) -> Text {
 
 // Returns up to `count` branches, the strongest first.
 pub fn strongest(routes: Routes, main: Chain, count: Size) -> List<Branch> {
+  claim every branch in result { is_side_branch(routes.network, main, branch) }
+
   network = routes.network
   back = List.filled_by(network.nodes.size, node => heaviest_link_back(routes, node))
   forward = List.filled_by(network.nodes.size, node => heaviest_link_forward(routes, node))
   var is_shown = List.filled(network.nodes.size, false)
-  for node in main.nodes { is_shown[node] = true }
+  show(edit is_shown, main.nodes)
 
   var found = List<Branch>()
   while found.size < count {
+    invariant every branch in found { is_side_branch(network, main, branch) }
+    invariant every node in main.nodes { node < is_shown.size and is_shown[node] }
+
     seed = strongest_seed(routes, back, forward, is_shown) else break
     (before, leaves) = follow(back, seed.node, is_shown)
     (after, joins) = follow(forward, seed.node, is_shown)
     own = before.reversed() + [seed.node] + after
-    for node in own { is_shown[node] = true }
+    show(edit is_shown, own)
     found.push(Branch { leaves, own, joins, total: seed.weight })
   }
 
   found
 }
 
+fn show(edit is_shown: [Bool], nodes: [Size]) {
+  claim every node in nodes { node < is_shown.size and is_shown[node] }
+  claim every node, was_shown in old is_shown { is_shown[node] or not was_shown }
+
+  for node in nodes { is_shown[node] = true }
+}
+
 fn heaviest_link_back(routes: Routes, citing: Size) -> Candidate? {
+  claim if result is some(best) { is_link(routes.network, best.node, citing) }
+
   var best: Candidate? = none
   for node in routes.network.nodes[citing].earlier {
     keep_heavier(routes.network, edit best, Candidate { node, weight: routes.along(node, citing) })
@@ -58,6 +81,8 @@ fn heaviest_link_back(routes: Routes, citing: Size) -> Candidate? {
 }
 
 fn heaviest_link_forward(routes: Routes, cited: Size) -> Candidate? {
+  claim if result is some(best) { is_link(routes.network, cited, best.node) }
+
   var best: Candidate? = none
   for node in routes.network.nodes[cited].later {
     keep_heavier(routes.network, edit best, Candidate { node, weight: routes.along(cited, node) })
@@ -73,6 +98,8 @@ fn strongest_seed(
   forward: [Candidate?],
   is_shown: [Bool],
 ) -> Candidate? {
+  claim if result is some(seed) { seed.node < is_shown.size and not is_shown[seed.node] }
+
   // A node that's shown keeps totals of zero, since a branch stops there.
   var behind = List.filled(is_shown.size, Nat.zero())
   for node, link in back {
@@ -101,12 +128,31 @@ fn strongest_seed(
 // Returns the new nodes that these links lead through from `seed`, and the shown one that ends
 // them.
 fn follow(links: [Candidate?], seed: Size, is_shown: [Bool]) -> (List<Size>, Size?) {
+  claim every at, node in result.0 {
+    node < is_shown.size
+      and not is_shown[node]
+      and leads(links, if at == 0 { seed } else { result.0[at - 1] }, node)
+  }
+
+  claim if result.1 is some(end) { leads(links, result.0.last() else seed, end) }
+
   var passed = List<Size>(), node = seed
   while links[node] is some(step) {
+    invariant node == (passed.last() else seed)
+    invariant every at, each in passed {
+      each < is_shown.size
+        and not is_shown[each]
+        and leads(links, if at == 0 { seed } else { passed[at - 1] }, each)
+    }
+
     node = step.node
     if is_shown[node] { return (passed, node) }
     passed.push(node)
   }
 
   (passed, none)
+}
+
+spec fn leads(links: [Candidate?], from: Size, to: Size) -> Bool {
+  from < links.size and links[from] is some(step) and step.node == to
 }

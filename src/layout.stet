@@ -2,6 +2,7 @@
 // lane 0 to itself, and a branch has a lane beside it for as long as it lasts. A link only changes
 // lanes in the gap between two rows, so it never crosses a label. Gap n is just above row n.
 import ./branches { Branch }
+import ./network { is_link }
 import ./survey { Survey, deserves_citing }
 
 // A prominent node that's on no chain stands `alone`.
@@ -21,6 +22,9 @@ pub fn Layout.of(survey: Survey) -> Layout {
   claim every node in 0..survey.routes.network.nodes.size {
     if deserves_citing(survey, node) { result.stops.has(node) }
   }
+
+  // Every line is a real link.
+  claim every link in result.links { is_link(survey.routes.network, link.cited, link.citing) }
 
   var layout = Layout { years: [], stops: Map(), links: [] }
   layout.add_stops(survey.main.nodes, :main)
@@ -78,6 +82,12 @@ fn Layout.add_year(edit self, survey: Survey, nodes: [Size]) {
 }
 
 fn Layout.add_links(edit self, nodes: [Size], line: Line) {
+  claim identical(@stops, old @stops)
+  claim every link in @links {
+    (old @links).has(link)
+      or any at in 1..nodes.size { link.cited == nodes[at - 1] and link.citing == nodes[at] }
+  }
+
   for at in 1..nodes.size {
     cited = nodes[at - 1]
     citing = nodes[at]

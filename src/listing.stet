@@ -1,6 +1,6 @@
 // Says what a route is, and counts routes by listing them all. That would take far too long to
 // run, so it's only for claims, which compare the program's answers with it.
-import ./network { Network }
+import ./network { Network, are_linked }
 
 part proofs/listing
 
@@ -10,6 +10,8 @@ pub spec fn is_route(network: Network, nodes: [Size]) -> Bool {
 }
 
 pub spec fn leads_to_latest(network: Network, nodes: [Size]) -> Bool {
+  claim if result { are_linked(network, nodes) }
+
   if nodes.is_empty() or nodes[0] >= network.nodes.size { return false }
   later = network.nodes[nodes[0]].later
   if nodes.size == 1 { return later.is_empty() }

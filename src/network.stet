@@ -67,6 +67,17 @@ pub spec fn is_network_of(network: Network, field: Field) -> Bool {
   }
 }
 
+pub spec fn is_link(network: Network, cited: Int, citing: Int) -> Bool {
+  0 <= cited < network.nodes.size
+    and 0 <= citing < network.nodes.size
+    and network.nodes[cited].later.has(citing)
+}
+
+// Whether each of these nodes is cited by the next.
+pub spec fn are_linked(network: Network, nodes: [Size]) -> Bool {
+  every at in 1..nodes.size { is_link(network, nodes[at - 1], nodes[at]) }
+}
+
 pub fn Node.is_group(self) -> Bool { @papers.size > 1 }
 
 // The lower rank wins a tie: the earlier year, and then the first id. A group has the rank of its

@@ -5,7 +5,7 @@ import ./listing {
   all_routes, each_after, routes_along, routes_from, routes_through, starts_at, tails, tails_by,
   uses_link,
 }
-import ./network { Network, has_no_repeats }
+import ./network { Network, has_no_repeats, is_link }
 
 part proofs/routes
 

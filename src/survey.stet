@@ -1,6 +1,6 @@
 // All that's found out about a field, which each kind of output then shows in its own way.
 import big { Nat }
-import ./branches { Branch }
+import ./branches { Branch, is_side_branch }
 import ./field { Field, Paper }
 import ./listing { all_routes, is_route, routes_through }
 import ./main_chain { Chain, is_main_chain }
@@ -27,6 +27,7 @@ pub type Survey {
   claim is_network_of(@routes.network, @field)
   claim @route_count.value() == all_routes(@routes.network).size
   claim is_main_chain(@routes.network, @main)
+  claim every branch in @branches { is_side_branch(@routes.network, @main, branch) }
 
 // On the main chain, or on at least the chosen share of all routes.
 pub spec fn deserves_citing(survey: Survey, node: Size) -> Bool {

@@ -61,10 +61,6 @@ proof fn spread_sum(
   }
 }
 
-spec fn is_link(network: Network, from: Int, to: Int) -> Bool {
-  0 <= to < network.nodes.size and later(network, from).has(to)
-}
-
 spec fn is_earliest(network: Network, node: Int) -> Bool {
   0 <= node < network.nodes.size and network.nodes[node].earlier.is_empty()
 }
