@@ -21,17 +21,20 @@ pub table Wordiness | words: Size {
 }
 
 pub fn Sample.field(self, wordiness: [Wordiness] = []) -> Field {
-  var papers = "id,year,authors,title\n", citations = List<Text>()
+  var papers = "id,year,authors,title\n"
   for number, year in @years {
     words = "Mist and ".repeat(wordiness.get(number)?.words else 0)
     papers.add("p{number},{year},{words},{words}\n")
   }
 
-  for (a, b) in @citations {
-    citations.push(if @may_have_circles { "p{a}>p{b}" } else { "p{min(a, b)}>p{max(a, b)}" })
-  }
+  with_routes(papers, @supplied().map(((cited, citing)) => "{cited}>{citing}").join(" "))
+}
 
-  with_routes(papers, citations.join(" "))
+// The cited and citing ids in each row of the citations file.
+pub fn Sample.supplied(self) -> List<(Text, Text)> {
+  @citations.map(((a, b)) => {
+    if @may_have_circles { ("p{a}", "p{b}") } else { ("p{min(a, b)}", "p{max(a, b)}") }
+  })
 }
 
 // Takes papers as "a,1990 b,1991 c,1992", and routes as "a>b>c", in which b cites a and c cites b.
