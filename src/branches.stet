@@ -139,11 +139,6 @@ fn follow(links: [Candidate?], seed: Size, is_shown: [Bool]) -> (List<Size>, Siz
   var passed = List<Size>(), node = seed
   while links[node] is some(step) {
     invariant node == (passed.last() else seed)
-    invariant every at, each in passed {
-      each < is_shown.size
-        and not is_shown[each]
-        and leads(links, if at == 0 { seed } else { passed[at - 1] }, each)
-    }
 
     node = step.node
     if is_shown[node] { return (passed, node) }

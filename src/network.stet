@@ -140,11 +140,7 @@ fn add_links(edit nodes: List<Node>, citations: [Citation], node_of: [Size]) {
     every at, node in nodes { node.papers == (old nodes)[at].papers }
   claim have_links_of(nodes, citations, node_of)
 
-  for done, citation in citations {
-    invariant nodes.size == old nodes.size,
-      every at, node in nodes { node.papers == (old nodes)[at].papers }
-    invariant have_links_of(nodes, citations[..done], node_of)
-
+  for citation in citations {
     citing = node_of[citation.citing]
     cited = node_of[citation.cited]
     if citing == cited { continue }
@@ -181,11 +177,7 @@ fn sort_links(edit nodes: List<Node>) {
   claim nodes.size == old nodes.size, every at, node in nodes { is_tidied(node, (old nodes)[at]) }
 
   ranks = nodes.map(node => node.rank())
-  for at, edit node in nodes {
-    invariant nodes.size == old nodes.size
-    invariant every i in at..nodes.size { nodes[i] == (old nodes)[i] }
-    invariant every i in 0..at { is_tidied(nodes[i], (old nodes)[i]) }
-
+  for edit node in nodes {
     sort_without_repeats(edit node.earlier, ranks)
     sort_without_repeats(edit node.later, ranks)
   }

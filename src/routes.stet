@@ -142,6 +142,7 @@ pub fn Routes.in_all(self) -> Nat {
 
   var sum = Nat.zero()
   for at, node in @network.nodes {
+    // The sum so far counts the routes that start at the nodes before this one.
     invariant sum.value() == routes_from(@network, at).size
 
     proof ways_on_counts_tails(@network, at)

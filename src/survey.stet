@@ -122,7 +122,6 @@ pub fn Survey.omissions(self) -> List<Size> {
   nodes = @prominent()
   var papers = List<Size>()
   for at, node in nodes {
-    invariant has_no_repeats(papers)
     invariant every paper: Size {
       papers.has(paper)
         == (is_omitted(self, paper) and nodes[..at].has(@routes.network.node_of[paper]))

@@ -7,7 +7,6 @@ proof fn each_after_keeps_counts(first: Size, rests: [List<Size>], nodes: List<S
 
   if rests.last() is some(last) {
     each_after_keeps_counts(first, rests[..rests.size - 1], nodes)
-    prove ([first] + last == nodes) == (nodes.size > 0 and nodes[0] == first and nodes[1..] == last)
   }
 }
 

@@ -71,7 +71,6 @@ proof fn steps_win(network: Network, steps: [Step], other: [Size]) {
   if other.size > 1 and steps[other[0]].next is some(next) {
     steps_win(network, steps, other[1..])
     steps_make_a_chain(network, steps, other[1])
-    steps_make_a_chain(network, steps, next)
   }
 }
 

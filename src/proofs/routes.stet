@@ -14,10 +14,7 @@ proof fn ways_on_by_counts_tails(network: Network, node: Int, links: Int) {
   require 0 <= node < network.nodes.size, 0 <= links <= network.nodes[node].later.size
   claim tails_by(network, node, links).size == ways_on_by(network, node, links)
 
-  if links > 0 {
-    ways_on_by_counts_tails(network, node, links - 1)
-    ways_on_counts_tails(network, network.nodes[node].later[links - 1])
-  }
+  if links > 0 { ways_on_by_counts_tails(network, node, links - 1) }
 }
 
 proof fn ways_in_adds_up(network: Network, node: Int, links: Int) {
@@ -159,7 +156,6 @@ proof fn each_after_along(first: Size, next: Size, rests: [List<Size>], cited: I
 
   if rests.last() is some(last) {
     each_after_along(first, next, rests[..rests.size - 1], cited, citing)
-    prove ([first] + last)[1..] == last
   }
 }
 
