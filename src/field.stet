@@ -67,6 +67,8 @@ fn read_paper(row: sheet.Row) -> Paper {
 
 // Sets the field's citations to those in this CSV text.
 pub fn Field.read_citations(edit self, text: Str) {
+  claim @papers == old @papers
+
   var citations = List<Citation>()
   sheet.each_row(text, ["citing", "cited"], [], row => {
     citing = @listed_paper(row.cells[0], row.line)

@@ -31,7 +31,7 @@ proof fn spread_sum(
   f: fn(Int) -> Int,
   cell: fn(Int) -> Int,
 ) {
-  require has_no_repeats(nodes), count >= 0
+  require has_no_repeats(nodes)
   require every node in 0..count {
     cell(node) == if nodes.has(node) { factor * f(node) } else { 0 }
   }
