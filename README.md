@@ -40,19 +40,35 @@ couldn't write its output.
   It's drawn even if it's on no branch.
 
 ## What's proved, and what's tested
-Proved, for any network once its circles are merged:
-- A citation's count is exactly the number of ways to reach the cited paper times the number of ways
-  to go on from the citing one, however large.
+Proved for every field, given what was read from the files and which papers form each group. A group
+counts as one paper here. These cover any run that gets to its answer, but not that every run does.
+- Each paper is in just one group, or by itself. The links that routes follow are exactly the
+  citations that were read, apart from those within a group. Each is there once, and is the same
+  from either end.
+- A citation's count is exactly the number of routes that use it, however large. So is the number
+  through a paper, and the number in all. They're compared with a list that's proved to have every
+  route once.
 - If there's any route, a main chain is found. It's a route, its total is right, no route has a
-  greater one, and a tie goes to the paper that's first in the sorted list.
-- Given the number of routes in all and the matched references, a paper or group's list of omissions
-  holds just its papers that are prominent and not cited.
+  greater one, and a tie goes by the stated order.
+- The list of omissions has every prominent paper that isn't among the matched references, once, and
+  no other paper.
+- In the plan that the picture is drawn from, every line is a citation, and every prominent paper has
+  a place. A label is marked just when it stands for an omitted paper.
+- No file is saved until the system has said that it's a different file from each input, and nothing
+  else changes a file. That doesn't cover a link that's made between the check and the save.
 
-Only tested:
-- Reading and sorting the files, matching references, merging circles and choosing branches.
-- That those products, and the number of routes in all, agree with listing every route one by one.
-- The report, the CSV and the picture: a straight main chain, year rows, no two papers in one place,
-  lines that are real citations, and the marks.
-- That an input is never overwritten, which is checked on each run before anything is saved.
+Checked on every run: that no circle is left once the groups are merged.
+
+Only tested, mostly on generated fields against a slow model:
+- Reading the files, and matching ids and references.
+- That papers share a group only if they cite each other in a circle.
+- That the side branches are the strongest.
+- That the report, the CSV and the SVG say what was worked out: counts, shares, hover text, the main
+  chain's numbering, the lines and the marks.
+- That in the SVG the main chain is straight, each paper is drawn once and in its year's row, no
+  paper covers another, and no line crosses a label.
+- That Latin, Greek and Cyrillic labels fit their lanes in a font with Helvetica's widths. Chromium
+  measures them, and the test is skipped without it. A wider label is cut off at its lane's edge.
+- That the system recognizes an input by its other names, such as symbolic and hard links.
 
 A field of 200,000 papers and 4 million citations took about 6 seconds and 330 MB.
