@@ -52,8 +52,8 @@ counts as one paper here. These cover any run that gets to its answer, but not t
   greater one, and a tie goes by the stated order.
 - The list of omissions has every prominent paper that isn't among the matched references, once, and
   no other paper.
-- In the plan that the picture is drawn from, every line is a citation, and every prominent paper has
-  a place. A label is marked just when it stands for an omitted paper.
+- In the plan that the picture is drawn from, every line is a citation, and every prominent paper
+  has a place. A label is marked just when it stands for an omitted paper.
 - No file is saved until the system has said that it's a different file from each input, and nothing
   else changes a file. That doesn't cover a link that's made between the check and the save.
 
