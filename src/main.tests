@@ -200,3 +200,17 @@ test "damaged papers are either refused or drawn, with no panic" (position: u8, 
   expect report.write(found).contains("4 citations, 2 routes")
   expect picture.draw(found, damage).ends_with("</svg>\n")
 }
+
+test "a cited paper isn't marked for something unseen in the references" with scenarios {
+  references = each(
+    "a\rb\rc\rd\r",                // As some Mac programs end lines.
+    "a\nb\n\u{feff}c\nd\n",        // Two files joined, the second with a byte-order mark.
+    "a\nb\u{200b}\n\u{200e}c\nd",  // Pasted from a web page.
+  )
+
+  with_tool(() => {
+    write_file("refs", references)
+    expect run_command("papers cites --references refs").stdout
+      .ends_with("\nThe manuscript cites every prominent paper\n")
+  })
+}
