@@ -21,6 +21,8 @@
 ## Other rules
 - Ids and column names match whatever their case or surrounding spaces. Other columns and blank rows
   are ignored.
+- Invisible characters in an id, such as a zero-width space, don't count when ids are matched or
+  sorted. Any kind of line break ends a reference.
 - A repeated id, a year that isn't a whole number, a citation that names an unlisted paper, and a
   field with no routes are all refused.
 - A repeated citation counts once, and a paper's citation of itself is ignored.

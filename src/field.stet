@@ -59,7 +59,7 @@ pub fn read_papers(text: Str) -> Field {
 
 fn read_paper(row: sheet.Row) -> Paper {
   [id, year_text, authors, title] = row.cells else panic("four columns were asked for")
-  if id.is_empty() { fail Mistake { line: row.line, message: "the id is empty" } }
+  if id_key(id).is_empty() { fail Mistake { line: row.line, message: "the id is empty" } }
   year = year_text.to_int()
     else fail Mistake { line: row.line, message: "the year \"{year_text}\" isn't a whole number" }
   Paper { id, year, authors, title }
@@ -99,5 +99,9 @@ pub fn Field.warning(self) -> Text? {
 // Returns the position of the paper that has this id.
 pub fn Field.find(self, id: Str) -> Size? { @positions.get(id_key(id)) }
 
-// Ids are often DOIs, which different sources write in different cases.
-pub fn id_key(id: Str) -> Text { unicode.name_key(id) }
+// Ids are often DOIs, which different sources write in different cases. One that's pasted from a
+// web page may also hold characters that nobody can see.
+pub fn id_key(id: Str) -> Text {
+  if id.is_ascii() { return unicode.name_key(id) }
+  unicode.name_key(unicode.split_where(id, unicode.is_default_ignorable).join(""))
+}

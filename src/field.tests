@@ -27,6 +27,7 @@ test "a mistake is reported with its line" {
   expect mistake_in("id,date\na,1") == "papers 1: there's no column named year"
   expect mistake_in("id,year,ID") == "papers 1: more than one column is named id"
   expect mistake_in("id,year\n,1") == "papers 2: the id is empty"
+  expect mistake_in("id,year\n\u{200b},1") == "papers 2: the id is empty"
   expect mistake_in("id,year\n\na,1990b") == `papers 3: the year "1990b" isn't a whole number`
   expect mistake_in("id,year\na,1\nA,2") == `papers 3: the id "A" is also on line 2`
   expect mistake_in("id,year\na,1,2")

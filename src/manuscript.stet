@@ -10,11 +10,14 @@ pub data Manuscript {
 // Reads one id from each line.
 pub fn read_references(text: Str, supplied: Field) -> Manuscript {
   var cited = Set<Size>(), outside = List<Text>(), seen = Set<Text>()
-  for line in text.trim_prefix("\u{feff}").lines() {
+  for line in unicode.split_where(text.trim_prefix("\u{feff}"), ends_line) {
     id = unicode.trim(line)
-    if id.is_empty() or not seen.add(field.id_key(id)) { continue }
+    key = field.id_key(id)
+    if key.is_empty() or not seen.add(key) { continue }
     if supplied.find(id) is some(paper) { _ = cited.add(paper) } else { outside.push(id) }
   }
 
   Manuscript { cited, outside }
 }
+
+fn ends_line(c: Char) -> Bool { c is '\n'..='\r' | '\u{85}' | '\u{2028}' | '\u{2029}' }
