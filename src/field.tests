@@ -37,3 +37,19 @@ test "a mistake is reported with its line" {
   expect mistake_in("id,year\na,1", "citing,cited\nb,a")
     == `citations 2: "b" isn't among the papers`
 }
+
+test "blank rows and other columns never get a file refused" {
+  papers = each(
+    "id,year\na,1\n  \nb,2\n",
+    "id,year,title\na,1,\n,\nb,2,\n",
+    ",\nid,year\na,1\nb,2\n",
+    "id,year\na,1\n\u{a0},\nb,2\n",
+    "id,Notes,year,Notes\na,x,1,y\nb,,2,\n",
+  )
+
+  expect mistake_in(papers, "citing,cited\nb,a") == "no mistake"
+}
+
+test "a mistake in the headings is reported on their line" {
+  expect mistake_in("\n\nid,date\na,1") == "papers 3: there's no column named year"
+}
