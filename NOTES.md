@@ -23,8 +23,8 @@
   are ignored.
 - Invisible characters in an id, such as a zero-width space, don't count when ids are matched or
   sorted. Any kind of line break ends a reference.
-- A repeated id, a year that isn't a whole number, a citation that names an unlisted paper, and a
-  field with no routes are all refused.
+- A repeated id, a year that isn't a whole number, a row with more or fewer cells than the headings,
+  a citation that names an unlisted paper, and a field with no routes are all refused.
 - A repeated citation counts once, and a paper's citation of itself is ignored.
 - A reference of the manuscript that matches no paper isn't a mistake, but the report lists it.
 - With no `--references`, nothing is marked as not cited.

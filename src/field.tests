@@ -32,6 +32,8 @@ test "a mistake is reported with its line" {
   expect mistake_in("id,year\na,1\nA,2") == `papers 3: the id "A" is also on line 2`
   expect mistake_in("id,year\na,1,2")
     == "papers 2: a row has a different number of cells than the header"
+  expect mistake_in("id,year,title\na,1")
+    == "papers 2: a row has a different number of cells than the header"
   expect mistake_in("id,year\na,1", "citing,cited\na,b")
     == `citations 2: "b" isn't among the papers`
   expect mistake_in("id,year\na,1", "citing,cited\nb,a")
