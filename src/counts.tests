@@ -20,3 +20,9 @@ fn Survey.node_with(self, id: Str) -> Size {
   @routes.network.nodes.find_where(node => node.papers.any(paper => @field.papers[paper].id == id))
     else panic("every paper has a node")
 }
+
+test "a spreadsheet won't run an id as a formula" {
+  supplied = samples.field_of("=1+1,1 b,2", "=1+1>b")
+  found = Survey.of(supplied, none, survey.Settings { branches: 0, prominent: 20 })
+  expect write(found) == "citing,cited,routes,within\nb,'=1+1,1,\n"
+}
