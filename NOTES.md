@@ -32,7 +32,8 @@
 - A group is drawn in its earliest year. Its label names four papers, those not cited first, and
   counts the rest. The report lists them all.
 - In `--counts`, citations that were merged by a group each show their shared count, and one within
-  a group has the group's name and no count.
+  a group has the group's name and no count. An id that a spreadsheet could run as a formula, such
+  as `=1+1` or `@lee90`, gets a `'` in front.
 - A paper may cite one from a later year. The report and the picture say how often that happens.
   Both papers stay in their years, and the numbers on the main chain give its true order.
 - A branch may hang from a stronger branch, never rejoin, or run wholly apart from the main chain.

@@ -5,7 +5,7 @@ import ./survey { Survey }
 // A citation within a group has no count, and names the group instead.
 pub fn write(survey: Survey) -> Text {
   node_of = survey.routes.network.node_of
-  var out = csv.Writer.for_programs(',', line_ending: :lf)
+  var out = csv.Writer.for_people(',', line_ending: :lf)
   out.write_row(["citing", "cited", "routes", "within"])
   for citation in survey.field.citations {
     citing = node_of[citation.citing]

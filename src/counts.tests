@@ -21,8 +21,19 @@ fn Survey.node_with(self, id: Str) -> Size {
     else panic("every paper has a node")
 }
 
-test "a spreadsheet won't run an id as a formula" {
-  supplied = samples.field_of("=1+1,1 b,2", "=1+1>b")
+// The rows that are written when the paper b cites one with this id, without the headings.
+fn rows_for(id: Str) -> List<List<Text>> {
+  supplied = samples.field_of("{id},1 b,2", "{id}>b")
   found = Survey.of(supplied, none, survey.Settings { branches: 0, prominent: 20 })
-  expect write(found) == "citing,cited,routes,within\nb,'=1+1,1,\n"
+  copy csv.rows(write(found), ',')[1..]
+}
+
+test "a spreadsheet won't run an id as a formula" {
+  id = each("=1+1", "+A1", "-A1", "@SUM(A1)")
+  expect rows_for(id) == [["b", "'{id}", "1", ""]]
+}
+
+test "an ordinary id is written as it was supplied" {
+  id = each("007", "1706.03762", "Novák-90", "10.1002/(SICI)1097-4571(1995)46:4::AID-6.3.0.CO;2-#")
+  expect rows_for(id) == [["b", id, "1", ""]]
 }
