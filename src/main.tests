@@ -214,3 +214,12 @@ test "a cited paper isn't marked for something unseen in the references" with sc
       .ends_with("\nThe manuscript cites every prominent paper\n")
   })
 }
+
+test "the report isn't printed after a picture or counts that were" with scenarios {
+  option = each("--svg", "--counts")
+  with_tool(() => {
+    expect run_command("papers cites {option} out").exit_code == 0
+    stdout = read_file("out") else panic("it was saved")
+    expect run_command("papers cites {option} /dev/stdout") == CommandResult { stdout }
+  })
+}
