@@ -1,0 +1,25 @@
+#!/bin/sh
+# By whatever name an output reaches standard output, just what would have been saved arrives there.
+set -e
+
+printf 'id,year\na,1990\nb,1991\n' > papers
+printf 'citing,cited\nb,a\n' > citations
+ln -s /dev/stdout link
+
+run() { "$PROGRAM" papers citations "$@"; }
+
+run > report
+for option in --svg --counts; do
+  # An output that goes elsewhere leaves the report as it is.
+  run "$option" saved | cmp - report
+  run "$option" /dev/null | cmp - report
+
+  for name in /dev/stdout /dev/fd/1 link; do
+    run "$option" "$name" | cmp - saved
+    run "$option" "$name" > printed
+    cmp printed saved
+  done
+
+  run "$option" printed > printed
+  cmp printed saved
+done
