@@ -40,4 +40,5 @@
 - A long label is shortened with "…". If a font or a script is wider than was estimated, the label
   is cut off at its lane's edge.
 - A year with nothing to show has no row. Percentages are rounded down.
+- If `--svg` or `--counts` leads to standard output, as /dev/stdout does, the report is left out.
 - If `--svg` and `--counts` name one file, the picture is saved and the counts are refused.

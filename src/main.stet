@@ -77,6 +77,14 @@ fn check_outputs(options: Options) {
   }
 }
 
+fn goes_to_stdout(output: cli.File?) -> Bool {
+  file = output else return false
+
+  // io.save_or_print takes these names to mean it, even on a system that has no such files.
+  if file.text() is "/dev/stdout" | "/dev/fd/1" { return true }
+  io.is_same_file(file.path(), "/dev/stdout") catch e { fail Failure.write_failed(e.unquoted()) }
+}
+
 fn save(file: cli.File, text: Str) {
   claim never uses files except [io.save_or_print]
   claim before io.save_or_print(out, _) { identical(out, file.path()) }
@@ -98,6 +106,7 @@ fn run(options: Options) {
 
   found = read_and_survey(options)
   check_outputs(options)
+  is_stdout_taken = goes_to_stdout(options.svg) or goes_to_stdout(options.counts)
   if options.svg is some(file) { save(file, picture.draw(found, options.title)) }
   if options.counts is some(file) {
     // Two names can only be told to be one file once it exists.
@@ -105,6 +114,7 @@ fn run(options: Options) {
     save(file, counts.write(found))
   }
 
+  if is_stdout_taken { return }
   text = report.write(found)
   io.with_stdout(add => add(text)) catch e { fail Failure.write_failed(e.unquoted()) }
 }
