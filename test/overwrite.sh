@@ -37,3 +37,14 @@ ln -sf copy symbolic
 run --svg symbolic > report
 grep -q '^<svg ' copy
 cmp papers kept/papers
+
+# A link that's made while the picture is being written is noticed too. A long title makes the
+# picture too large for the pipe, so the program waits there until it's read.
+{ printf 'id,year,title\nb,1991,\na,1990,'; head -c 2000000 /dev/zero | tr '\0' x; } > papers
+mkfifo pipe
+input=citations
+expect_refusal --svg pipe --counts late &
+exec 3< pipe
+ln -s citations late
+cat <&3 > picture
+wait $!
