@@ -85,9 +85,18 @@ fn goes_to_stdout(output: cli.File?) -> Bool {
   io.is_same_file(file.path(), "/dev/stdout") catch e { fail Failure.write_failed(e.unquoted()) }
 }
 
-fn save(file: cli.File, text: Str) {
-  claim never uses files except [io.save_or_print]
+fn save(file: cli.File, text: Str, options: Options) {
+  claim never uses files except [io.is_same_file, io.save_or_print]
   claim before io.save_or_print(out, _) { identical(out, file.path()) }
+
+  // The system is asked once the text is ready, since an older answer may no longer be true.
+  claim before io.save_or_print(_, _) {
+    io.is_same_file(file.path(), options.papers.path()) returned false
+      and io.is_same_file(file.path(), options.citations.path()) returned false
+      and if options.references is some(references) {
+        io.is_same_file(file.path(), references.path()) returned false
+      }
+  }
 
   io.save_or_print(file.path(), add => add(text)) catch e {
     fail Failure.write_failed(e.unquoted())
@@ -96,7 +105,7 @@ fn save(file: cli.File, text: Str) {
 
 fn run(options: Options) {
   // Nothing is saved until the system has said that it's a different file from each input.
-  claim before save(file, _) {
+  claim before save(file, _, _) {
     io.is_same_file(file.path(), options.papers.path()) returned false
       and io.is_same_file(file.path(), options.citations.path()) returned false
       and if options.references is some(references) {
@@ -107,11 +116,11 @@ fn run(options: Options) {
   found = read_and_survey(options)
   check_outputs(options)
   is_stdout_taken = goes_to_stdout(options.svg) or goes_to_stdout(options.counts)
-  if options.svg is some(file) { save(file, picture.draw(found, options.title)) }
+  if options.svg is some(file) { save(file, picture.draw(found, options.title), options) }
   if options.counts is some(file) {
     // Two names can only be told to be one file once it exists.
     refuse_to_overwrite(file, options.svg)
-    save(file, counts.write(found))
+    save(file, counts.write(found), options)
   }
 
   if is_stdout_taken { return }
