@@ -54,8 +54,9 @@ counts as one paper here. These cover any run that gets to its answer, but not t
   no other paper.
 - In the plan that the picture is drawn from, every line is a citation, and every prominent paper
   has a place. A label is marked just when it stands for an omitted paper.
-- No file is saved until the system has said that it's a different file from each input, and nothing
-  else changes a file. That doesn't cover a link that's made between the check and the save.
+- Just before each file is saved, the system has said that it's a different file from each input,
+  and nothing else changes a file. That doesn't cover a link that's made in the instant between the
+  two, or a shell that sends the report to an input, as with `>> papers.csv`.
 
 Checked on every run: that no circle is left once the groups are merged.
 

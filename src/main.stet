@@ -69,12 +69,9 @@ fn refuse_to_overwrite(output: cli.File?, other: cli.File?) {
   }
 }
 
-fn check_outputs(options: Options) {
+fn check_output(output: cli.File?, options: Options) {
   inputs: List<cli.File?> = [options.papers, options.citations, options.references]
-  for input in inputs {
-    refuse_to_overwrite(options.svg, input)
-    refuse_to_overwrite(options.counts, input)
-  }
+  for input in inputs { refuse_to_overwrite(output, input) }
 }
 
 fn goes_to_stdout(output: cli.File?) -> Bool {
@@ -98,6 +95,7 @@ fn save(file: cli.File, text: Str, options: Options) {
       }
   }
 
+  check_output(file, options)
   io.save_or_print(file.path(), add => add(text)) catch e {
     fail Failure.write_failed(e.unquoted())
   }
@@ -114,7 +112,10 @@ fn run(options: Options) {
   }
 
   found = read_and_survey(options)
-  check_outputs(options)
+
+  // Both are checked first, so that a mistake in either option saves nothing.
+  check_output(options.svg, options)
+  check_output(options.counts, options)
   is_stdout_taken = goes_to_stdout(options.svg) or goes_to_stdout(options.counts)
   if options.svg is some(file) { save(file, picture.draw(found, options.title), options) }
   if options.counts is some(file) {
