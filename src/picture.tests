@@ -154,6 +154,14 @@ test "the main chain is numbered in its own order, though its years run backward
   expect stops.map(stop => "{stop.name()}{stop.badge}") == ["c3", "b2", "a1"]
 }
 
+test "a branch is numbered in its own order, though its years run backward" {
+  supplied = samples.field_of("a,1 b,2 c,3 d,4 e,5 x,4 y,2", "a>b>c>d>e a>x>y>e")
+  found = Survey.of(supplied, none, survey.Settings { branches: 1, prominent: 20 })
+  stops = look_at(draw(found, "")).stops.filter(stop => stop.badge.starts_with("A"))
+  expect stops.sorted_by(stop => stop.center.y).map(stop => "{stop.name()} {stop.badge}")
+    == ["y A2", "x A1"]
+}
+
 test "hover text gives a count in full, beyond 128 bits" {
   found = Survey.of(samples.diamonds(130), none, survey.Settings { branches: 0, prominent: 100 })
   shown = look_at(draw(found, ""))
