@@ -162,6 +162,33 @@ test "a branch is numbered in its own order, though its years run backward" {
     == ["y A2", "x A1"]
 }
 
+// A badge's letters and its number, if it has one.
+fn read_badge(badge: Str) -> (Text, Int?) {
+  letters = badge.trim_chars(ascii_set("0123456789"))
+  (letters, badge.trim_prefix(letters).to_int())
+}
+
+test "the badges tell which paper cites which, where the lines alone can't" (sample: Sample) {
+  settings = survey.Settings { branches: 9, prominent: 20 }
+  found = Survey.of(sample.field(), none, settings) catch _ { return }
+  shown = look_at(draw(found, ""))
+  for stop in shown.stops {
+    // A line that runs through a stop looks as if it stopped there.
+    is_passed = shown.links.any(link => {
+      not link.points.has(stop.center) and overlap(link.areas(), stop.dots)
+    })
+
+    (letters, number) = read_badge(stop.badge)
+    if is_passed { expect number is not none }
+    if number is some(place) and place > 1 {
+      before = shown.stops.filter(other => other.badge == "{letters}{place - 1}")
+      expect before.size == 1
+      expect found.node(found.node_named(stop.name())).earlier
+        .has(found.node_named(before[0].name()))
+    }
+  }
+}
+
 test "hover text gives a count in full, beyond 128 bits" {
   found = Survey.of(samples.diamonds(130), none, survey.Settings { branches: 0, prominent: 100 })
   shown = look_at(draw(found, ""))
