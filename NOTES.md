@@ -35,7 +35,7 @@
   a group has the group's name and no count. An id that a spreadsheet could run as a formula, such
   as `=1+1` or `@lee90`, gets a `'` in front.
 - A paper may cite one from a later year. The report and the picture say how often that happens.
-  Both papers stay in their years, and the numbers on the main chain give its true order.
+  Both papers stay in their years, and the numbers on each line (1, 2 or A1, A2) give its true order.
 - A branch may hang from a stronger branch, never rejoin, or run wholly apart from the main chain.
 - A long label is shortened with "…". If a font or a script is wider than was estimated, the label
   is cut off at its lane's edge.

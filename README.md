@@ -64,8 +64,8 @@ Only tested, mostly on generated fields against a slow model:
 - Reading the files, and matching ids and references.
 - That papers share a group only if they cite each other in a circle.
 - That the side branches are the strongest.
-- That the report, the CSV and the SVG say what was worked out: counts, shares, hover text, the main
-  chain's numbering, the lines and the marks.
+- That the report, the CSV and the SVG say what was worked out: counts, shares, hover text, each
+  line's numbering, the lines and the marks.
 - That in the SVG the main chain is straight, each paper is drawn once and in its year's row, no
   paper covers another, and no line crosses a label.
 - That Latin, Greek and Cyrillic labels fit their lanes in a font with Helvetica's widths. Chromium

@@ -69,7 +69,10 @@ fn remarks(survey: Survey) -> List<Note> {
     text: "A percentage is the share of all routes that pass through a paper. A thicker line carries more routes.",
   })
 
-  if survey.field.warning() is some(text) { notes.push(Note { text: "{text}." }) }
+  if survey.field.warning() is some(text) {
+    notes.push(Note { text: "{text}. The numbers on a line give its true order." })
+  }
+
   submitted = survey.manuscript else return notes
   missed = survey.omissions().size
   verdict = if missed == 0 {

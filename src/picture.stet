@@ -182,14 +182,17 @@ fn Picture.tip(self, node: Size) -> Text {
   "{@survey.name(node)} ({@survey.years(node)}), on {wording.routes(@survey.routes.through(node))}\n{@survey.describe(node)}"
 }
 
-// The main chain's stops are numbered, since a citation of a later paper puts them out of order.
+// Each line's stops are numbered, since a citation of a later paper puts them out of order.
 fn Picture.badge(self, node: Size, line: Line) -> Text {
   match line {
-    :main => "{@survey.main.nodes.partition_point(other => other <= node)}"
-    :branch(position) => branches.letter(position)
+    :main => "{number_on(@survey.main.nodes, node)}"
+    :branch(at) => "{branches.letter(at)}{number_on(@survey.branches[at].own, node)}"
     :alone => ""
   }
 }
+
+// Counts from 1. A chain is sorted, since every link leads to a higher node.
+fn number_on(chain: [Size], node: Size) -> Int { chain.partition_point(other => other <= node) }
 
 fn dot(line: Line, badge: Str, is_marked: Bool) -> Html {
   var ring: Html = ""

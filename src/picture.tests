@@ -118,10 +118,13 @@ test "the picture's numbers are what listing the routes gives" (sample: Sample) 
     percent = 100 * count / listed.routes.size
     expect stop.share == if percent == 0 { "<1%" } else { "{percent}%" }
 
-    number = found.main.nodes.find(node).map(at => "{at + 1}")
-    letter =
-      found.branches.find_where(branch => branch.own.has(node)).map(at => "{"ABC"[at..at + 1]}")
-    expect stop.badge == (number else letter else "")
+    var badge = ""
+    if found.main.nodes.find(node) is some(place) { badge = "{place + 1}" }
+    for at, branch in found.branches {
+      if branch.own.find(node) is some(place) { badge = "{"ABC"[at..at + 1]}{place + 1}" }
+    }
+
+    expect stop.badge == badge
   }
 
   var thicknesses = List<(Int, F64)>()
