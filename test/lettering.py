@@ -13,7 +13,8 @@ import sys
 RANGES = ["!~", "¡¬", "®ž", "ΑΡ", "Σώ", "Ёџ", "–—", "‘”", "†•", "‰‰", "™™", "←↓", "∞∞", "≤≥"]
 CHARACTERS = [chr(code) for first, last in RANGES for code in range(ord(first), ord(last) + 1)]
 
-# Lists each line of a label that isn't wholly inside the area that the label is cut off at.
+# Lists each line of a label that isn't wholly inside the area that the label is cut off at, and each
+# heading whose share isn't in one piece, from left to right.
 MEASURE = """
 const cut = [];
 const lines = document.querySelectorAll(".stop text:not([text-anchor])");
@@ -24,10 +25,16 @@ for (const line of lines) {
     && box.y >= area.y && box.y + box.height <= area.y + area.height;
   if (!fits) cut.push(line.textContent);
 }
+const garbled = [];
+for (const share of document.querySelectorAll(".stop tspan")) {
+  const boxes = [...share.textContent].map((_, at) => share.getExtentOfChar(at));
+  const follows = (box, at) => Math.abs(boxes[at].x + boxes[at].width - box.x) < 1;
+  if (!boxes.slice(1).every(follows)) garbled.push(share.parentNode.textContent);
+}
 const pen = document.createElement("canvas").getContext("2d");
 pen.font = "1000px " + document.querySelector("svg").getAttribute("font-family");
 const has_font = Math.round(pen.measureText("Wi").width / 10) == 117;
-document.body.textContent = JSON.stringify({cut, lines: lines.length, has_font});
+document.body.textContent = JSON.stringify({cut, garbled, lines: lines.length, has_font});
 """
 
 
@@ -60,6 +67,9 @@ def measure(svg):
     page = subprocess.run([browser, *options.split()], capture_output=True, check=True, timeout=100)
     return json.loads(html.unescape(re.search("<body>(.*)</body>", page.stdout.decode(), re.S)[1]))
 
+
+measured = measure(draw_chain(["Smith", "محمد علي"]))
+assert not measured["garbled"], ascii(measured["garbled"])
 
 # No mix of characters is underestimated by more than a line of the worst one.
 measured = measure(draw_chain([character * 200 for character in CHARACTERS]))
