@@ -8,6 +8,7 @@ import re
 import shutil
 import subprocess
 import sys
+import unicodedata
 
 # Latin, Greek, Cyrillic, and common punctuation and signs.
 RANGES = ["!~", "¡¬", "®ž", "ΑΡ", "Σώ", "Ёџ", "–—", "‘”", "†•", "‰‰", "™™", "←↓", "∞∞", "≤≥"]
@@ -68,7 +69,10 @@ def measure(svg):
     return json.loads(html.unescape(re.search("<body>(.*)</body>", page.stdout.decode(), re.S)[1]))
 
 
-measured = measure(draw_chain(["Smith", "محمد علي"]))
+# A character's effect on the order of its neighbors depends on its class, so try each pair of those.
+classes = {unicodedata.bidirectional(chr(code)): chr(code) for code in range(0x2069, 0x1F, -1)}
+pairs = [first + second for first in classes.values() for second in classes.values()]
+measured = measure(draw_chain(["Smith", "محمد علي", *pairs]))
 assert not measured["garbled"], ascii(measured["garbled"])
 
 # No mix of characters is underestimated by more than a line of the worst one.
