@@ -70,6 +70,7 @@ Only tested, mostly on generated fields against a slow model:
   paper covers another, and no line crosses a label.
 - That Latin, Greek and Cyrillic labels fit their lanes in a font with Helvetica's widths. Chromium
   measures them, and the test is skipped without it. A wider label is cut off at its lane's edge.
+  Chromium also checks that a share reads rightly beside a name that runs from right to left.
 - That the system recognizes an input by its other names, such as symbolic and hard links.
 
 A field of 200,000 papers and 4 million citations took about 6 seconds and 330 MB.

@@ -214,6 +214,7 @@ fn highlight(height: Int) -> Html {
 }
 
 // An inner svg cuts off whatever leaves it, so no font or script can make a label cover another.
+// The share is isolated, or a name that runs from right to left would reorder it.
 fn label_text(words: Label) -> Html {
   (left, top) = (label_indent - 4, -heading_height / 2)
   (width, height) = (label.width + 4 + label_bleed, label_height(words))
@@ -227,6 +228,6 @@ fn label_text(words: Label) -> Html {
   """
     <svg class="label" x="{left}" y="{top}" width="{width}" height="{height}" viewBox="{left} {top} {width} {height}">
     <text x="{label_indent}" y="4" font-size="{label.heading_size}" font-weight="bold" fill="{ink}">{words.heading}
-    <tspan dx="2" font-size="{label.note_size}" font-weight="normal" fill="{muted}">{words.share}</tspan></text>{notes}</svg>
+    <tspan dx="2" unicode-bidi="isolate" font-size="{label.note_size}" font-weight="normal" fill="{muted}">{words.share}</tspan></text>{notes}</svg>
     """
 }
