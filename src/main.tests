@@ -223,3 +223,11 @@ test "the report isn't printed after a picture or counts that were" with scenari
     expect run_command("papers cites {option} /dev/stdout") == CommandResult { stdout }
   })
 }
+
+test "a title that was wrapped is printed on one line" with scenarios {
+  with_tool(() => {
+    before = run_command("papers cites")
+    write_file("papers", papers.replace("A rival method", "\"A\trival\r\n  method\""))
+    expect run_command("papers cites") == before
+  })
+}
