@@ -37,6 +37,7 @@
 - A paper may cite one from a later year. The report and the picture say how often that happens.
   Both papers stay in their years, and the numbers on each line (1, 2 or A1, A2) give its true order.
 - A branch may hang from a stronger branch, never rejoin, or run wholly apart from the main chain.
+- Line breaks and runs of spaces in authors and titles are shown as one space.
 - A long label is shortened with "…". If a font or a script is wider than was estimated, the label
   is cut off at its lane's edge.
 - A year with nothing to show has no row. Percentages are rounded down.

@@ -4,9 +4,10 @@ import ./sheet { Mistake }
 
 pub data Paper { id: Text, year: Int, authors: Text = "", title: Text = "" }
 
+// The authors and the title, on one line.
 pub fn Paper.describe(self) -> Text {
   separator = if @authors.is_empty() or @title.is_empty() { "" } else { ": " }
-  "{@authors}{separator}{@title}"
+  unicode.words("{@authors}{separator}{@title}").join(" ")
 }
 
 // Both ends are positions in a Field's papers.
