@@ -113,6 +113,14 @@ test "the picture is saved, and the report is still printed" with scenarios {
   })
 }
 
+test "the heading and the number of branches are those that were asked for" with scenarios {
+  with_tool(() => {
+    expect not run_command("papers cites --branches 0 --svg map --title Fog").stdout
+      .contains("Branch")
+    expect read_file("map") is some(svg) and svg.contains(">Fog</text>")
+  })
+}
+
 test "whatever fails, a picture is saved whole or not at all" with scenarios {
   with_tool(() => check_all_or_nothing("papers cites --svg map"))
 }

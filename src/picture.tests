@@ -19,6 +19,7 @@ test "the SVG shows what the survey found" (sample: Sample, references: List<Pap
     expect stops.any(stop => stop.is_marked) == (found.overlooked(node).size > 0)
     expect stops.any(stop => stop.center.x == main_x) == found.main.nodes.has(node)
     for stop in stops {
+      expect stop.dots.size == if stop.is_marked { 2 } else { 1 }  // The second is the red ring.
       band =
         shown.bands.last_where(band => band.area.top <= stop.center.y) else panic("it's in a band")
       expect band.year == "{found.first_paper(node).year}"
@@ -224,4 +225,11 @@ test "the legend explains the lines and the marks" {
       "1 of its references matched no paper in this field.",
     )
   )
+}
+
+test "the legend counts each paper of a group" {
+  supplied = samples.field_of("a,1 b,2 c,2 d,2", "a>b>c>d>b")
+  submitted = manuscript.read_references("a\nb", supplied)
+  svg = draw(Survey.of(supplied, submitted, survey.Settings { branches: 0, prominent: 20 }), "")
+  expect svg.contains("Main chain, 4 papers") and svg.contains("cite 2 prominent papers")
 }

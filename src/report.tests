@@ -62,3 +62,10 @@ test "just the prominent papers that aren't cited are printed" (
   expect rows_under(report, "Prominent papers").sorted() == expected.sorted()
   expect report.contains("cites every prominent paper") == expected.is_empty()
 }
+
+test "each group is numbered by its first paper, and has all its papers listed" {
+  supplied = samples.field_of("a,1 b,2 c,3 d,4 e,5 f,6", "b>c>b c>a>d>e>a e>f")
+  report = write(Survey.of(supplied, none, survey.Settings { branches: 0, prominent: 20 }))
+  expect rows_under(report, "Group 1: 3 papers") == ["1 a", "4 d", "5 e"]
+  expect rows_under(report, "Group 2: 2 papers") == ["2 b", "3 c"]
+}

@@ -41,3 +41,14 @@ test "just the prominent papers that aren't cited are overlooked" (
   expected.retain(id => not cited.has(id))
   expect overlooked_ids(field, cited.join("\n"), percent) == expected.sorted()
 }
+
+test "a branch's course gives the years of its ends, and says which of them meet another line" {
+  field = field_of(
+    "a,1 b,2 c,3 d,4 e,5 f,6 g,7 h,8 r,3 s,4 dies,3 out,5 comes,2 in,4 x,1 y,2",
+    "a>b>c>d>e>f>g>h a>r>s>e b>dies>out comes>in>g x>y",
+  )
+
+  survey = Survey.of(field, none, Settings { branches: 9, prominent: 20 })
+  expect survey.branches.map(branch => survey.course(branch)).sorted()
+    == ["leaves 1, rejoins 5", "leaves 2, ends 5", "runs apart from 1 to 2", "starts 2, joins 7"]
+}
