@@ -7,6 +7,11 @@
 - **What makes a paper "prominent", and a branch "strongest"?** The spec doesn't say. README.md
   gives the rules that were chosen, and both can be tuned by options.
 - **Is citing two papers of one group one citation or two?** One, since the group is treated as one.
+- **Should a circle that spans many years be trusted?** It is, with a warning. But one mistaken
+  citation can make it: if example/'s okafor79 cites park09, 16 papers become one group in the row
+  for 1979, and the omissions go from 3 to 12. The run could instead be refused, or name the citation.
+- **Should a group's label tell apart papers by the same authors?** It gives only their authors, so
+  just the report says which of them isn't cited. Titles would make the label twice as tall.
 
 ## Rules that must always hold
 1. A citation's count is exactly the number of routes that use it, however large that is.
@@ -15,7 +20,8 @@
 3. Papers are in one labeled group exactly when they cite each other in a circle.
 4. Every line in the picture is a citation that I supplied, and no paper is drawn twice.
 5. Every prominent paper that the manuscript doesn't cite is marked, and one that it cites never is.
-6. The main chain is straight, each paper is in its year's row, and no paper covers another.
+6. The main chain is straight, each paper is in its year's row (a group in its earliest), and no
+   paper covers another.
 7. My input files are never overwritten.
 
 ## Other rules
@@ -29,8 +35,8 @@
 - A reference of the manuscript that matches no paper isn't a mistake, but the report lists it.
 - With no `--references`, nothing is marked as not cited.
 - Each paper of a prominent group is prominent, and citing one doesn't count for the others.
-- A group is drawn in its earliest year. Its label names four papers, those not cited first, and
-  counts the rest. The report lists them all.
+- A group's label names four papers, those not cited first, and counts the rest. The report lists
+  them all.
 - In `--counts`, citations that were merged by a group each show their shared count, and one within
   a group has the group's name and no count. An id that a spreadsheet could run as a formula, such
   as `=1+1` or `@lee90`, gets a `'` in front.

@@ -61,13 +61,13 @@ counts as one paper here. These cover any run that gets to its answer, but not t
 Checked on every run: that no circle is left once the groups are merged.
 
 Only tested, mostly on generated fields against a slow model:
-- Reading the files, and matching ids and references.
+- Reading the files, matching ids and references, and ignoring an id's case when a tie is settled.
 - That papers share a group only if they cite each other in a circle.
 - That the side branches are the strongest.
 - That the report, the CSV and the SVG say what was worked out: counts, shares, hover text, each
   line's numbering, the lines and the marks.
-- That in the SVG the main chain is straight, each paper is drawn once and in its year's row, no
-  paper covers another, and no line crosses a label.
+- That in the SVG the main chain is straight, each paper is drawn once and in its year's row (a
+  group in its earliest), no paper covers another, and no line crosses a label.
 - That Latin, Greek and Cyrillic labels fit their lanes in a font with Helvetica's widths. Chromium
   measures them, and the test is skipped without it. A wider label is cut off at its lane's edge.
   Chromium also checks that a share reads rightly beside a name that runs from right to left.
