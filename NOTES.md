@@ -9,7 +9,8 @@
 - **Is citing two papers of one group one citation or two?** One, since the group is treated as one.
 - **Should a circle that spans many years be trusted?** It is, with a warning. But one mistaken
   citation can make it: if example/'s okafor79 cites park09, 16 papers become one group in the row
-  for 1979, and the omissions go from 3 to 12. The run could instead be refused, or name the citation.
+  for 1979, and the omissions go from 3 to 12. The run could instead be refused, or name the
+  citation.
 - **Should a group's label tell apart papers by the same authors?** It gives only their authors, so
   just the report says which of them isn't cited. Titles would make the label twice as tall.
 
@@ -41,7 +42,8 @@
   a group has the group's name and no count. An id that a spreadsheet could run as a formula, such
   as `=1+1` or `@lee90`, gets a `'` in front.
 - A paper may cite one from a later year. The report and the picture say how often that happens.
-  Both papers stay in their years, and the numbers on each line (1, 2 or A1, A2) give its true order.
+  Both papers stay in their years, and the numbers on each line give its true order: 1, 2 on the
+  main chain, and A1, A2 on a branch.
 - A branch may hang from a stronger branch, never rejoin, or run wholly apart from the main chain.
 - Line breaks and runs of spaces in authors and titles are shown as one space.
 - A long label is shortened with "…". If a font or a script is wider than was estimated, the label
