@@ -239,3 +239,52 @@ test "a title that was wrapped is printed on one line" with scenarios {
     expect run_command("papers cites") == before
   })
 }
+
+test "a cited paper isn't marked for being in quotes in the references" with scenarios {
+  with_tool(() => {
+    write_file("papers", "id,year\narden90,1990\n\"Lee, 1991\",1991\nnair92,1992\n")
+    write_file("cites", "citing,cited\n\"Lee, 1991\",arden90\nnair92,\"Lee, 1991\"\n")
+    write_file("refs", "\"ARDEN90\"\r\n  \"Lee, 1991\" \r\n\"\"\r\n\"young05\"\r\n\"nair92\r\n")
+    stdout = """
+      3 papers, 2 citations, 1 route
+
+      Main chain: total count 2
+        count  share  year  id         paper
+                100%  1990  arden90
+            1   100%  1991  Lee, 1991
+            1   100%  1992  nair92
+
+      Prominent papers that the manuscript doesn't cite
+        100%  1992  nair92
+
+      References that aren't among the papers
+        "young05"
+        "nair92
+
+      """
+    expect run_command("papers cites --references refs") == CommandResult { stdout }
+  })
+}
+
+test "a reference is matched as written before its quotes are taken off" with scenarios {
+  (x, fog) = (`"""x"""`, `"the ""fog"" paper"`)
+  with_tool(() => {
+    write_file("papers", "id,year\nx,1990\n{x},1991\n{fog},1992\n")
+    write_file("cites", "citing,cited\n{x},x\n{fog},{x}\n")
+    write_file("refs", "\"x\"\n{fog}\n")
+    stdout = """
+      3 papers, 2 citations, 1 route
+
+      Main chain: total count 2
+        count  share  year  id               paper
+                100%  1990  x
+            1   100%  1991  "x"
+            1   100%  1992  the "fog" paper
+
+      Prominent papers that the manuscript doesn't cite
+        100%  1990  x
+
+      """
+    expect run_command("papers cites --references refs") == CommandResult { stdout }
+  })
+}
