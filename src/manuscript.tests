@@ -44,3 +44,47 @@ test "the papers that are cited are those that a reader sees in the list" (
   expect found.cited == Set.of(lines.filter_map(each => each.paper.map(paper => Size(paper))))
   expect found.outside.is_empty()
 }
+
+table Mark | text: Str {
+  comma    | ","
+  quote    | `"`
+  letter   | " é "
+}
+
+// What stands on each side of a paper's number in its id.
+data Spelling { left: List<Mark>, right: List<Mark> }
+
+fn Spelling.id(self, number: Int) -> Text {
+  "{@left.map(mark => copy mark.text).join("")}{number}{@right.map(mark => copy mark.text).join("")}"
+}
+
+fn in_quotes(cell: Str) -> Text { "\"{cell.replace(`"`, `""`)}\"" }
+
+data Exported { paper: PaperNumber?, is_quoted: Bool, outside: Unseen, inside: Unseen }
+
+test "a paper is cited just when its id is listed, with or without a spreadsheet's quotes" (
+  spellings: [Spelling; paper_count],
+  lines: List<Exported>,
+) {
+  ids = List.filled_by(paper_count, number => spellings[number].id(number))
+  papers = field.read_papers("id,year\n{ids.map(id => "{in_quotes(id)},1990\n").join("")}")
+  var text = "", expected = Set<Text>()
+  for line in lines {
+    id = if line.paper is some(number) { ids[number].trim() } else { "" }
+    if not id.is_empty() { expected.add(id) }
+    cell = "{line.inside.text} {id}"
+    written = if line.is_quoted { in_quotes(cell) } else { cell }
+    text.add("{line.outside.text} {written} {line.outside.text}\n")
+  }
+
+  found = read_references(text, papers)
+  expect Set.of(found.cited.map(paper => copy papers.papers[paper].id)) == expected
+  expect found.outside.is_empty()
+}
+
+test "a line that isn't one quoted cell, or whose cell is no paper, is listed as written" {
+  line = each(`"a`, `a"`, `"`, `"a"b`, `"a""`, `""a""`, `"a",`, `"a","b"`, `a,`, `,`, `"c"`, `""""`)
+  found = read_references(" {line} ", field_of("a,1 b,2", ""))
+  expect found.cited.is_empty()
+  expect found.outside == [line]
+}
