@@ -20,7 +20,8 @@
    the order of the rows in my files.
 3. Papers are in one labeled group exactly when they cite each other in a circle.
 4. Every line in the picture is a citation that I supplied, and no paper is drawn twice.
-5. Every prominent paper that the manuscript doesn't cite is marked, and one that it cites never is.
+5. Every prominent paper that the manuscript doesn't cite is marked, and one that it cites never is,
+   whether its reference is quoted or not.
 6. The main chain is straight, each paper is in its year's row (a group in its earliest), and no
    paper covers another.
 7. My input files are never overwritten.
@@ -33,7 +34,9 @@
 - A repeated id, a year that isn't a whole number, a row with more or fewer cells than the headings,
   a citation that names an unlisted paper, and a field with no routes are all refused.
 - A repeated citation counts once, and a paper's citation of itself is ignored.
-- A reference of the manuscript that matches no paper isn't a mistake, but the report lists it.
+- A reference is first matched as written. If that finds no paper, and the line is one properly
+  quoted CSV cell, what the cell holds is matched. A cell with nothing but spaces is a blank line.
+- A reference that matches no paper isn't a mistake, but the report lists it as written.
 - With no `--references`, nothing is marked as not cited.
 - Each paper of a prominent group is prominent, and citing one doesn't count for the others.
 - A group's label names four papers, those not cited first, and counts the rest. The report lists

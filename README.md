@@ -16,7 +16,7 @@ count. The papers in example/ are invented.
 |-|-|
 | `PAPERS` | UTF-8 CSV with the columns `id` and `year`, and optionally `authors` and `title` |
 | `CITATIONS` | UTF-8 CSV with the columns `citing` and `cited`, which hold ids |
-| `--references PATH` | The manuscript's references, with one id on each line |
+| `--references PATH` | The manuscript's references, with one id on each line, which may be in CSV quotes |
 | `--svg PATH` | Saves the picture, with `--title TEXT` as its heading |
 | `--counts PATH` | Saves every citation's count as CSV. In a spreadsheet, import its columns as text, or long counts will be rounded |
 | `--branches N` | How many side branches to show (5) |

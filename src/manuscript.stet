@@ -1,4 +1,5 @@
 // The new manuscript's references, matched against the field's papers.
+import csv
 import unicode
 import ./field { Field }
 
@@ -7,17 +8,32 @@ pub data Manuscript {
   outside: List<Text>,  // The references that match no paper, which may be typing mistakes.
 }
 
-// Reads one id from each line.
+// Reads one id from each line. It's matched as written, or failing that, without its CSV quotes.
 pub fn read_references(text: Str, supplied: Field) -> Manuscript {
   var cited = Set<Size>(), outside = List<Text>(), seen = Set<Text>()
   for line in unicode.split_where(text.trim_prefix("\u{feff}"), ends_line) {
     id = unicode.trim(line)
     key = field.id_key(id)
     if key.is_empty() or not seen.add(key) { continue }
-    if supplied.find(id) is some(paper) { _ = cited.add(paper) } else { outside.push(id) }
+
+    // The key has no unseen characters, which could stand outside the quotes.
+    unquoted = quoted_cell(key) else key
+    if (supplied.find(id) else supplied.find(unquoted)) is some(paper) {
+      _ = cited.add(paper)
+    } else if not unicode.trim(unquoted).is_empty() {
+      outside.push(id)
+    }
   }
 
   Manuscript { cited, outside }
+}
+
+// If the line is just one properly quoted CSV cell, returns what the cell holds.
+fn quoted_cell(line: Str) -> Text? {
+  if not line.starts_with(`"`) { return none }
+  rows = csv.rows(line, ',') catch _ { return none }
+  [[cell]] = rows else return none
+  cell
 }
 
 fn ends_line(c: Char) -> Bool { c is '\n'..='\r' | '\u{85}' | '\u{2028}' | '\u{2029}' }
