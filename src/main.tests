@@ -183,6 +183,38 @@ test "the counts don't replace the picture" with scenarios {
   })
 }
 
+test "a run that's refused for giving both outputs one file leaves that file alone" with scenarios {
+  counts_name = each("keep.txt", "./keep.txt")
+  with_tool(() => {
+    write_file("papers", "id,year\na,1990\nb,1991\n")
+    write_file("cites", "citing,cited\nb,a\n")
+    write_file("keep.txt", "a\nb\n")
+    expect run_command("papers cites --svg keep.txt --counts {counts_name}")
+      == refusal(2, "saving {counts_name} would overwrite keep.txt")
+    expect read_file("keep.txt") == "a\nb\n"
+
+    stdout = """
+      2 papers, 1 citation, 1 route
+
+      Main chain: total count 1
+        count  share  year  id  paper
+                100%  1990  a
+            1   100%  1991  b
+
+      The manuscript cites every prominent paper
+
+      """
+    expect run_command("papers cites --references keep.txt") == CommandResult { stdout }
+  })
+}
+
+test "nothing is printed if both outputs are standard output" with scenarios {
+  with_tool(() => {
+    expect run_command("papers cites --svg /dev/stdout --counts /dev/stdout")
+      == refusal(2, "saving /dev/stdout would overwrite /dev/stdout")
+  })
+}
+
 fn shuffle_rows(table: Str, edit rng: random.Rng) -> Text {
   var lines = table.lines()
   rng.shuffle(edit lines[1..])
