@@ -111,6 +111,13 @@ fn run(options: Options) {
       }
   }
 
+  // Nor until the two outputs are known to be different names, and not of one file that exists.
+  claim before save(_, _, _) {
+    if options.svg is some(first) and options.counts is some(second) {
+      second.text() != first.text() and io.is_same_file(second.path(), first.path()) returned false
+    }
+  }
+
   found = read_and_survey(options)
 
   // Both are checked first, so that a mistake in either option saves nothing.

@@ -215,6 +215,52 @@ test "nothing is printed if both outputs are standard output" with scenarios {
   })
 }
 
+// A name for an output, and the file that it leads to. Only kept and other exist.
+table Output | written: Str  | file: Str {
+  kept       | "kept"        | "kept"
+  dotted     | "./kept"      | "kept"
+  symbolic   | "symbolic"    | "kept"
+  hard       | "hard"        | "kept"
+  other      | "other"       | "other"
+  fresh      | "fresh"       | "fresh"
+  stdout     | "/dev/stdout" | "stdout"
+}
+
+// Unlike read_file, this follows links.
+fn Output.contents(self) -> Text? {
+  io.read_text(system.any_path(@written)) catch io.Error { reason: :missing, .. } { return none }
+}
+
+test "two outputs are refused just when they're one file, and then no file changes" with scenarios {
+  (first, second) = (each(Output.all), each(Output.all))
+  with_tool(() => {
+    write_file("kept", "mine")
+    write_file("other", "mine")
+    file_details.make_symlink("kept", "symbolic")
+    file_details.make_hard_link("kept", "hard")
+    before = Output.all.map(output => output.contents())
+    outcome = run_command("papers cites --svg {first.written} --counts {second.written}")
+    if first.file == second.file {
+      expect outcome == refusal(2, "saving {second.written} would overwrite {first.written}")
+      expect Output.all.map(output => output.contents()) == before
+    } else {
+      expect outcome.exit_code == 0
+      for (output, start) in [(first, "<svg "), (second, "citing,")] {
+        text = if output is :stdout { outcome.stdout } else { output.contents() }
+        expect text is some(saved) and saved.starts_with(start)
+      }
+    }
+  })
+}
+
+test "one name for both outputs is refused even if it couldn't be saved to" with scenarios {
+  name = each("gone/out", "papers/out")
+  with_tool(() => {
+    expect run_command("papers cites --svg {name} --counts {name}")
+      == refusal(2, "saving {name} would overwrite {name}")
+  })
+}
+
 fn shuffle_rows(table: Str, edit rng: random.Rng) -> Text {
   var lines = table.lines()
   rng.shuffle(edit lines[1..])

@@ -31,6 +31,16 @@ for input in papers citations references; do
   done
 done
 
+# Nor do the two outputs replace a file that they both lead to.
+input=mine
+echo mine | tee mine > kept/mine
+ln -sf mine symbolic
+ln -f mine hard
+for name in mine symbolic twice hard here/mine sub/../mine "$PWD/mine"; do
+  expect_refusal --svg mine --counts "$name"
+done
+expect_refusal --svg mine --counts /dev/stdout >> mine
+
 # A copy of an input is another file, so it's replaced, and a link to it is followed.
 cp papers copy
 ln -sf copy symbolic

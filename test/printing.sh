@@ -23,3 +23,12 @@ for option in --svg --counts; do
   run "$option" printed > printed
   cmp printed saved
 done
+
+# If both outputs reach it, the run is refused before anything arrives.
+for first in /dev/stdout /dev/fd/1 link; do
+  for second in /dev/stdout /dev/fd/1 link; do
+    printed=$(run --svg "$first" --counts "$second" 2> errors || echo "exit $?")
+    test "$printed" = "exit 2"
+    grep -q "saving $second would overwrite $first\$" errors
+  done
+done
