@@ -53,4 +53,6 @@
   is cut off at its lane's edge.
 - A year with nothing to show has no row. Percentages are rounded down.
 - If `--svg` or `--counts` leads to standard output, as /dev/stdout does, the report is left out.
-- If `--svg` and `--counts` name one file, the picture is saved and the counts are refused.
+- If `--svg` and `--counts` give the same name, or two names of one file that exists, the run is
+  refused before anything is saved or printed. With two different names of a file that doesn't exist
+  yet, the picture is saved and the counts are refused.

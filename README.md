@@ -57,6 +57,8 @@ counts as one paper here. These cover any run that gets to its answer, but not t
 - Just before each file is saved, the system has said that it's a different file from each input,
   and nothing else changes a file. That doesn't cover a link that's made in the instant between the
   two, or a shell that sends the report to an input, as with `>> papers.csv`.
+- With both `--svg` and `--counts`, nothing is saved unless their names differ, and the system has
+  said that they aren't one existing file.
 
 Checked on every run: that no circle is left once the groups are merged.
 
@@ -71,6 +73,6 @@ Only tested, mostly on generated fields against a slow model:
 - That Latin, Greek and Cyrillic labels fit their lanes in a font with Helvetica's widths. Chromium
   measures them, and the test is skipped without it. A wider label is cut off at its lane's edge.
   Chromium also checks that a share reads rightly beside a name that runs from right to left.
-- That the system recognizes an input by its other names, such as symbolic and hard links.
+- That the system recognizes a file by its other names, such as symbolic and hard links.
 
 A field of 200,000 papers and 4 million citations took about 6 seconds and 330 MB.

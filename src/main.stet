@@ -58,13 +58,15 @@ fn read_and_survey(options: Options) -> Survey {
   }
 }
 
+// One name is one file even if it doesn't exist yet.
+fn is_one_file(a: cli.File, b: cli.File) -> Bool {
+  if a.text() == b.text() { return true }
+  io.is_same_file(a.path(), b.path()) catch e { fail Failure.write_failed(e.unquoted()) }
+}
+
 fn refuse_to_overwrite(output: cli.File?, other: cli.File?) {
   (some(written), some(kept)) = (output, other) else return
-  is_same = io.is_same_file(written.path(), kept.path()) catch e {
-    fail Failure.write_failed(e.unquoted())
-  }
-
-  if is_same {
+  if is_one_file(written, kept) {
     fail Failure.bad_options("saving {written.text()} would overwrite {kept.text()}")
   }
 }
@@ -121,12 +123,13 @@ fn run(options: Options) {
   found = read_and_survey(options)
 
   // Both are checked first, so that a mistake in either option saves nothing.
+  refuse_to_overwrite(options.counts, options.svg)
   check_output(options.svg, options)
   check_output(options.counts, options)
   is_stdout_taken = goes_to_stdout(options.svg) or goes_to_stdout(options.counts)
   if options.svg is some(file) { save(file, picture.draw(found, options.title), options) }
   if options.counts is some(file) {
-    // Two names can only be told to be one file once it exists.
+    // Two different names can only be told to be one file once it exists.
     refuse_to_overwrite(file, options.svg)
     save(file, counts.write(found), options)
   }
