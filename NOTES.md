@@ -1,19 +1,5 @@
 # Notes
 
-## Open questions about the spec
-- **Which papers are "the earliest" and "the latest"?** They're taken to be those that cite nothing
-  in the field, and those that nothing in the field cites, as in the usual search path count. Using
-  only the first and last calendar year would leave most citations on no route.
-- **What makes a paper "prominent", and a branch "strongest"?** The spec doesn't say. README.md
-  gives the rules that were chosen, and both can be tuned by options.
-- **Is citing two papers of one group one citation or two?** One, since the group is treated as one.
-- **Should a circle that spans many years be trusted?** It is, with a warning. But one mistaken
-  citation can make it: if example/'s okafor79 cites park09, 16 papers become one group in the row
-  for 1979, and the omissions go from 3 to 12. The run could instead be refused, or name the
-  citation.
-- **Should a group's label tell apart papers by the same authors?** It gives only their authors, so
-  just the report says which of them isn't cited. Titles would make the label twice as tall.
-
 ## Rules that must always hold
 1. A citation's count is exactly the number of routes that use it, however large that is.
 2. No route has a greater total than the main chain, and a tie goes by the stated order, never by
@@ -25,8 +11,13 @@
 6. The main chain is straight, each paper is in its year's row (a group in its earliest), and no
    paper covers another.
 7. My input files are never overwritten.
+8. The citations that the report names are exactly those of a later paper, up to the ten widest,
+   whatever the order of my rows.
+9. No citation is dropped or turned around because of its years.
 
 ## Other rules
+- Earliest and latest go by citations, not by calendar year. Prominent and strongest mean what
+  README.md says.
 - Ids and column names match whatever their case or surrounding spaces. Other columns and blank rows
   are ignored.
 - Invisible characters in an id, such as a zero-width space, don't count when ids are matched or
@@ -39,14 +30,21 @@
 - A reference that matches no paper isn't a mistake, but the report lists it as written.
 - With no `--references`, nothing is marked as not cited.
 - Each paper of a prominent group is prominent, and citing one doesn't count for the others.
-- A group's label names four papers, those not cited first, and counts the rest. The report lists
-  them all.
+- A circle is one group however many years it spans, and is never refused for that.
+- Citing two papers of one group is one citation.
+- A group's label names four papers, those not cited first, and counts the rest. It gives their
+  authors and no titles. The report lists them all.
 - In `--counts`, citations that were merged by a group each show their shared count, and one within
   a group has the group's name and no count. An id that a spreadsheet could run as a formula, such
   as `=1+1` or `@lee90`, gets a `'` in front.
 - A paper may cite one from a later year. The report and the picture say how often that happens.
   Both papers stay in their years, and the numbers on each line give its true order: 1, 2 on the
   main chain, and A1, A2 on a branch.
+- Under its count of those citations, the report names each, as in `okafor79 (1979) cites park09
+  (2009)`, and adds `, within Group 1` if both papers are in that group. The ids and years are the
+  papers' own. The widest gap in years is first, and ties go by the citing paper and then the cited
+  one, each in the stated order. After ten, one line counts the rest. A citation within one year
+  isn't named.
 - A branch may hang from a stronger branch, never rejoin, or run wholly apart from the main chain.
 - Line breaks and runs of spaces in authors and titles are shown as one space.
 - A long label is shortened with "…". If a font or a script is wider than was estimated, the label
