@@ -38,6 +38,8 @@ couldn't write its output.
   total is added, and then the next.
 - A paper is **prominent** if it's on the main chain, or on at least the given share of all routes.
   It's drawn even if it's on no branch.
+- A citation of a paper from a **later year** counts like any other. Since a mistaken one can merge
+  decades into one group, the report names the ten with the widest gaps in years.
 
 ## What's proved, and what's tested
 Proved for every field, given what was read from the files and which papers form each group. A group

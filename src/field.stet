@@ -90,9 +90,34 @@ pub fn Field.describe(self) -> Text {
   "{@papers.size.with_noun("paper", "papers")}, {@citations.size.with_noun("citation", "citations")}"
 }
 
+// How much later the cited paper is. A year may be any Int, so this may not fit in one.
+fn Field.years_ahead(self, citation: Citation) -> i128 {
+  i128(@papers[citation.cited].year) - i128(@papers[citation.citing].year)
+}
+
+// How many citations are of a paper from a later year.
+pub fn Field.later_count(self) -> Size { @citations.count(each => @years_ahead(each) > 0) }
+
+// The first of those, with the widest gap in years first. A tie goes by the citing paper and then
+// by the cited one. There may be millions, so no more than `limit` are kept.
+pub fn Field.widest_later(self, limit: Size) -> List<Citation> {
+  var widest = List<Citation>()
+  for citation in @citations {
+    gap = @years_ahead(citation)
+    if gap <= 0 { continue }
+
+    // The citations come in the order that settles ties.
+    place = widest.find_where(kept => @years_ahead(kept) < gap) else widest.size
+    widest.insert(place, citation)
+    widest.truncate(limit)
+  }
+
+  widest
+}
+
 // A paper can cite one that's still in press, but many of these suggest swapped columns.
 pub fn Field.warning(self) -> Text? {
-  count = @citations.count(each => @papers[each.cited].year > @papers[each.citing].year)
+  count = @later_count()
   if count == 0 { return none }
   "In {count.with_noun("citation", "citations")}, a paper cites one from a later year"
 }

@@ -2,10 +2,13 @@
 import printf
 import unicode
 import ./branches
+import ./field { Citation }
 import ./main_chain { Chain }
 import ./manuscript { Manuscript }
 import ./survey { Survey }
 import ./wording
+
+const max_named_citations = 10
 
 pub fn write(survey: Survey) -> Text {
   var sections: List<Text> = [summary(survey), main_section(survey)]
@@ -21,8 +24,25 @@ pub fn write(survey: Survey) -> Text {
 
 fn summary(survey: Survey) -> Text {
   var text = line("{survey.field.describe()}, {wording.routes(survey.route_count)}")
-  if survey.field.warning() is some(warning) { text.add(line(warning)) }
+  if survey.field.warning() is some(warning) { text.add(line(warning) + later_table(survey)) }
   text
+}
+
+fn later_table(survey: Survey) -> Text {
+  named = survey.field.widest_later(max_named_citations)
+  var rows: List<List<Text>> = named.map(each => ["", describe_citation(survey, each)])
+  rest = survey.field.later_count() - named.size
+  if rest > 0 { rows.push(["", "and {rest.with_commas()} more"]) }
+  unicode.format_table(rows, [])
+}
+
+fn describe_citation(survey: Survey, citation: Citation) -> Text {
+  citing = survey.field.papers[citation.citing]
+  cited = survey.field.papers[citation.cited]
+  node_of = survey.routes.network.node_of
+  node = node_of[citation.citing]
+  place = if node == node_of[citation.cited] { ", within {survey.name(node)}" } else { "" }
+  "{citing.id} ({citing.year}) cites {cited.id} ({cited.year}){place}"
 }
 
 fn main_section(survey: Survey) -> Text {

@@ -55,6 +55,9 @@ def test_long_chain(size):
 def test_large_circle(size):
     report = run([[(paper + 1) % size] for paper in range(size)] + [[0]])
     assert f"Group 1: {size:,} papers that cite each other in a circle\n" in report
+    named = report.split("\n\n")[0].splitlines()[2:]
+    assert named[0] == "  833 (1900) cites 834 (1901), within Group 1"
+    assert named[10:] == ["  and 109 more"]
 
 
 test_dense_field(20_000)
