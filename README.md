@@ -54,6 +54,9 @@ counts as one paper here. These cover any run that gets to its answer, but not t
   greater one, and a tie goes by the stated order.
 - The list of omissions has every prominent paper that isn't among the matched references, once, and
   no other paper.
+- The list of citations to be named has just those of a later paper, each once, widest first and
+  with ties in the stated order. One is left out only if the list is full of those that come before
+  it. The number of them in all is right.
 - In the plan that the picture is drawn from, every line is a citation, and every prominent paper
   has a place. A label is marked just when it stands for an omitted paper.
 - Just before each file is saved, the system has said that it's a different file from each input,
@@ -65,11 +68,13 @@ counts as one paper here. These cover any run that gets to its answer, but not t
 Checked on every run: that no circle is left once the groups are merged.
 
 Only tested, mostly on generated fields against a slow model:
-- Reading the files, matching ids and references, and ignoring an id's case when a tie is settled.
+- Reading the files, matching ids and references (quoted or not), and ignoring an id's case when a
+  tie is settled.
 - That papers share a group only if they cite each other in a circle.
 - That the side branches are the strongest.
 - That the report, the CSV and the SVG say what was worked out: counts, shares, hover text, each
-  line's numbering, the lines and the marks.
+  line's numbering, the lines and the marks. Also that the report names ten citations of later
+  papers at most, with their ids, years and group, and counts the rest.
 - That in the SVG the main chain is straight, each paper is drawn once and in its year's row (a
   group in its earliest), no paper covers another, and no line crosses a label.
 - That Latin, Greek and Cyrillic labels fit their lanes in a font with Helvetica's widths. Chromium

@@ -20,6 +20,38 @@ pub type Field {
   pub readonly citations: List<Citation>,  // With no repeats, and no paper that cites itself.
   positions: Map<Text, Size>,
 }
+  claim every j in 0..@citations.size {
+    every i in 0..j { wins_tie(@citations[i], @citations[j]) }
+  }
+
+// By the citing paper, and then by the cited one.
+spec fn wins_tie(a: Citation, b: Citation) -> Bool {
+  a.citing < b.citing or (a.citing == b.citing and a.cited < b.cited)
+}
+
+spec fn gap_in_years(papers: [Paper], citation: Citation) -> Int {
+  if max(citation.citing, citation.cited) >= papers.size { return 0 }
+  papers[citation.cited].year - papers[citation.citing].year
+}
+
+spec fn is_named_before(papers: [Paper], a: Citation, b: Citation) -> Bool {
+  gap_in_years(papers, a) > gap_in_years(papers, b)
+    or (gap_in_years(papers, a) == gap_in_years(papers, b) and wins_tie(a, b))
+}
+
+// Whether `named` is the first `limit` of the citations of later papers, or all if there are fewer.
+spec fn are_widest(named: [Citation], limit: Int, citations: [Citation], papers: [Paper]) -> Bool {
+  named.size <= limit
+    and (every each in named { citations.has(each) and gap_in_years(papers, each) > 0 })
+    and (every j in 0..named.size {
+      every i in 0..j { is_named_before(papers, named[i], named[j]) }
+    })
+    and every other in citations {
+      if gap_in_years(papers, other) > 0 and not named.has(other) {
+        named.size == limit and every each in named { is_named_before(papers, each, other) }
+      }
+    }
+}
 
 // Returns a field with the papers in this CSV text, and no citations yet.
 pub fn read_papers(text: Str) -> Field {
@@ -96,13 +128,21 @@ fn Field.years_ahead(self, citation: Citation) -> i128 {
 }
 
 // How many citations are of a paper from a later year.
-pub fn Field.later_count(self) -> Size { @citations.count(each => @years_ahead(each) > 0) }
+pub fn Field.later_count(self) -> Size {
+  claim result == @citations.count(each => gap_in_years(@papers, each) > 0)
+
+  @citations.count(each => @years_ahead(each) > 0)
+}
 
 // The first of those, with the widest gap in years first. A tie goes by the citing paper and then
 // by the cited one. There may be millions, so no more than `limit` are kept.
 pub fn Field.widest_later(self, limit: Size) -> List<Citation> {
+  claim are_widest(result, limit, @citations, @papers)
+
   var widest = List<Citation>()
-  for citation in @citations {
+  for at, citation in @citations {
+    invariant are_widest(widest, limit, @citations[..at], @papers)
+
     gap = @years_ahead(citation)
     if gap <= 0 { continue }
 
