@@ -32,3 +32,10 @@ test "a group's label accounts for every paper that's overlooked" {
     == Note { text: "and 2 more, 1 not cited", is_warning: true }
   expect last_label(supplied, "b").heading == "Group 1"
 }
+
+test "a group's label gives authors and no titles" {
+  var supplied = field.read_papers("id,year,authors,title\na,1,,\nb,2,Bell,Fog\nc,2,Cruz,Mist")
+  supplied.read_citations("citing,cited\nb,a\nb,c\nc,b")
+  expect last_label(supplied, "b").notes.map(note => copy note.text)
+    == ["Circle of 2 papers, 2", "✗ Not cited: Cruz", "Bell"]
+}
