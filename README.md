@@ -56,7 +56,7 @@ counts as one paper here. These cover any run that gets to its answer, but not t
   no other paper.
 - The list of citations to be named has just those of a later paper, each once, widest first and
   with ties in the stated order. One is left out only if the list is full of those that come before
-  it. The number of them in all is right.
+  it. The number of them in all is right. In this list, a paper of a group counts by itself.
 - In the plan that the picture is drawn from, every line is a citation, and every prominent paper
   has a place. A label is marked just when it stands for an omitted paper.
 - Just before each file is saved, the system has said that it's a different file from each input,
