@@ -10,10 +10,13 @@
    whether its reference is quoted or not.
 6. The main chain is straight, each paper is in its year's row (a group in its earliest), and no
    paper covers another.
-7. My input files are never overwritten.
+7. My input files, the list of authors among them, are never overwritten.
 8. The citations that the report names are exactly those of a later paper, up to the ten widest,
    whatever the order of my rows.
 9. No citation is dropped or turned around because of its years.
+10. Nobody suggested is an author of the manuscript or shares a paper with one.
+11. No two suggested share a paper, and nobody is suggested twice.
+12. The suggestions never depend on the order of my rows.
 
 ## Other rules
 - Earliest and latest go by citations, not by calendar year. Prominent and strongest mean what
@@ -54,3 +57,20 @@
 - If `--svg` and `--counts` give the same name, or two names of one file that exists, the run is
   refused before anything is saved or printed. With two different names of a file that doesn't exist
   yet, the picture is saved and the counts are refused.
+- `--reviewers` and `--authors` each need the other, and `--active-since` needs both. A run that
+  lacks one exits with 2, and names what's missing.
+- Only with `--reviewers`, a name with three or more commas is refused with its file and line, on any
+  paper or in the authors file, and so is an authors file with no names. Commas that are dropped from
+  a name's ends don't count.
+- In names, any run of spaces or line breaks is one space, also around "and". Spaces and commas after
+  "et al." don't stop it from being final. A name with nothing visible is empty.
+- A name's letter is the first letter of any alphabet after its comma, with its accent. Other
+  characters before it are passed over.
+- Any kind of line break ends a line of the authors file, even inside quotes.
+- A person who is twice on one paper counts once, and has the first of those spellings.
+- A reviewer's line gives their school, their weight as a share of all routes, their last paper in
+  that school, and how many of all their papers are listed as prominent and not cited, if any are.
+  "no more to suggest" follows if there are fewer than N, even if there's nobody.
+- Each candidate with a conflict is listed once, by surname and letter, as an author or with their
+  last paper shared with one. Each author who is on no paper is listed once, in the file's order and
+  first spelling. Either list is left out if it's empty.
