@@ -169,5 +169,9 @@ pub fn Field.find(self, id: Str) -> Size? { @positions.get(id_key(id)) }
 // web page may also hold characters that nobody can see.
 pub fn id_key(id: Str) -> Text {
   if id.is_ascii() { return unicode.name_key(id) }
-  unicode.name_key(unicode.split_where(id, unicode.is_default_ignorable).join(""))
+  unicode.name_key(visible(id))
+}
+
+pub fn visible(text: Str) -> Text {
+  unicode.split_where(text, unicode.is_default_ignorable).join("")
 }

@@ -1,7 +1,8 @@
-// The new manuscript's references, matched against the field's papers.
+// The new manuscript's references, matched against the field's papers, and its authors.
 import csv
 import unicode
 import ./field { Field }
+import ./names { Name }
 
 pub data Manuscript {
   cited: Set<Size>,     // Positions in the field's papers.
@@ -26,6 +27,22 @@ pub fn read_references(text: Str, supplied: Field) -> Manuscript {
   }
 
   Manuscript { cited, outside }
+}
+
+// Reads the names on each line. A line that's one quoted CSV cell stands for what it holds.
+pub fn read_authors(text: Str) -> List<Name> {
+  var authors = List<Name>()
+  for at, line in unicode.split_where(
+    text.trim_prefix("\u{feff}").replace("\r\n", "\n"),
+    ends_line,
+  ) {
+    bare = unicode.trim_where(line, c => c.is_space() or unicode.is_default_ignorable(c))
+    listed = quoted_cell(bare) else line
+    names.check(listed, at + 1)
+    authors.append(names.split(listed))
+  }
+
+  authors
 }
 
 // If the line is just one properly quoted CSV cell, returns what the cell holds.

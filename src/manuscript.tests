@@ -1,4 +1,5 @@
 import ./samples { PaperNumber, field_of, paper_count }
+import ./sheet
 
 test "references match whatever their case and spacing, and count once" {
   found = read_references("\u{feff}C\r\n\r\n a \nA\nelse\nELSE", field_of("a,1 b,2 c,3", ""))
@@ -87,4 +88,25 @@ test "a line that isn't one quoted cell, or whose cell is no paper, is listed as
   found = read_references(" {line} ", field_of("a,1 b,2", ""))
   expect found.cited.is_empty()
   expect found.outside == [line]
+}
+
+test "the authors are those on every line, with or without a spreadsheet's quotes" {
+  (end, unseen) = (each(LineEnd.all).text, each(Unseen.all).text)
+  lines: List<Text> = [
+    "\u{feff}Young, T. & Ng",
+    "",
+    "{unseen} \"park, J.; O\"\"Hara\" {unseen}",
+    `""`,
+    `"Lee`,
+  ]
+  expect read_authors(lines.join(end)).map(name => copy name.spelling)
+    == ["Young, T.", "Ng", "park, J.", `O"Hara`, `"Lee`]
+}
+
+test "an author with three commas is reported with its line, however lines end" {
+  line = each("Park, J., Lee, K.", `"Park, J., Lee, K."`, `"Park, J.","Lee, K."`)
+  expect read_authors(["Ng", "", line].join(each(LineEnd.all).text)) fails sheet.Mistake {
+    line: 3,
+    ..,
+  }
 }

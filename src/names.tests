@@ -1,0 +1,56 @@
+fn spelled(authors: Str) -> List<Text> { split(authors).map(name => copy name.spelling) }
+
+fn only_person(name: Str) -> Person {
+  [only] = split(name) else panic("it's one name")
+  only.person
+}
+
+test "authors are split at a semicolon, an ampersand and the word and" {
+  expect spelled("Park, J., & Lee, K.;Ng and Wu; and Ito&Fox")
+    == ["Park, J.", "Lee, K.", "Ng", "Wu", "Ito", "Fox"]
+  expect spelled("Anderson, B.;; Sand, M.; Rolland Andre")
+    == ["Anderson, B.", "Sand, M.", "Rolland Andre"]
+  expect spelled("van\t der Berg\r\nand\u{a0}Lee") == ["van der Berg", "Lee"]
+}
+
+test "a final et al. is dropped, and then spaces and commas at the ends" {
+  authors = each("Park, K., et al.", " , Park, K. et\u{a0}al. ;", "Park, K. et al., & et al.")
+  expect spelled(authors) == ["Park, K."]
+  expect spelled("Park et al. Group") == ["Park et al. Group"]
+}
+
+test "empty names are skipped" {
+  expect spelled(each("", " ; & ", ",,,", "et al.", "\u{200b}", ",\u{200b},")).is_empty()
+}
+
+test "a person is a surname and the first letter after its comma, matched as ids are" {
+  park = each("Park, J.", "PARK , Jae", "park,j. h., Jr.", "Park, (J.)", "Pa\u{ad}rk, \u{200b}J")
+  expect only_person(park) == Person { surname: "park", letter: "j" }
+
+  alone = each("Park", "Park,", "Park, ?", "Park et al.\u{200b}", "\u{200b}, Park")
+  expect only_person(alone) == Person { surname: "park", letter: "" }
+  expect only_person("Nova\u{301}k, E\u{301}mile") == only_person("NOVÁK, É.")
+  expect only_person("Novák, É.") != only_person(each("Novák, E.", "Novak, É.", "É. Novák"))
+  expect only_person("Иванов, Пётр") == only_person("иванов, п.")
+}
+
+test "people sort by surname, and then by letter with none first" {
+  names = split("Parker; park, K.; Park Lee; Park, j.; PARK; Abe, Z.")
+  expect names.sorted_by(name => name.person).map(name => copy name.spelling)
+    == ["Abe, Z.", "PARK", "Park, j.", "park, K.", "Park Lee", "Parker"]
+}
+
+test "a name with three commas is a mistake, on the first line that has one" {
+  check_papers("id,authors\na,\",King, M., Jr., et al., & Lee, K.,\"")
+  check_papers("id,year\na,1")
+  expect check_papers(
+    "id,authors\nz,Abe\n\ny,\"Ng; Park, J., Lee, K.\"\nx,\"a,b,c,d\""
+  ) fails Mistake {
+    line: 4,
+    message: `the name "Park, J., Lee, K." has three or more commas. Put ";" between names`,
+  }
+}
+
+test "any text gives names that each have a surname" (authors: Text) {
+  for name in split(authors) { expect not name.person.surname.is_empty() }
+}
