@@ -27,3 +27,7 @@ pub fn Model.along(self, cited: Int, citing: Int) -> Int {
 }
 
 pub fn Model.through(self, node: Size) -> Int { @routes.count(route => route.has(node)) }
+
+pub fn Model.through_any(self, nodes: [Size]) -> Int {
+  @routes.count(route => nodes.any(node => route.has(node)))
+}

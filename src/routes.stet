@@ -151,3 +151,29 @@ pub fn Routes.in_all(self) -> Nat {
 
   sum
 }
+
+// The number of routes that at least one of these nodes is on. Each is counted at the last of them
+// that it passes. This takes a pass over the links between the first and the last of the nodes.
+pub fn Routes.through_any(self, stops: [Size]) -> Nat {
+  (some(first), some(last)) = (stops.min(), stops.max()) else return Nat.zero()
+  is_stop = Set.of(stops)
+
+  // For each node from the first stop to the last, the ways on from it that pass a stop.
+  var passing = List.filled(last + 1 - first, Nat.zero()), sum = Nat.zero()
+  for node in reverse first..last + 1 {
+    var ways = Nat.zero()
+    for next in @network.nodes[node].later {
+      if next <= last { ways = ways.add(passing[next - first]) }
+    }
+
+    if is_stop.has(node) and not @network.nodes[node].is_isolated() {
+      clear = @onward[node].checked_sub(ways) else panic("those are among its ways on")
+      sum = sum.add(@inward[node].mul(clear))
+      ways = @onward[node]
+    }
+
+    passing[node - first] = ways
+  }
+
+  sum
+}

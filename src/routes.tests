@@ -1,5 +1,5 @@
 import ./model { Model }
-import ./samples { Sample, diamonds, field_of }
+import ./samples { PaperNumber, Sample, diamonds, field_of }
 
 test "every count is what listing the routes gives" (sample: Sample) {
   network = Network.of(sample.field())
@@ -23,4 +23,21 @@ test "counts stay exact beyond 128 bits" {
 test "no papers, a lone paper and a lone circle have no routes" {
   field = each(field_of("", ""), field_of("a,1", "a>a"), field_of("a,1 b,1", "a>b>a"))
   expect Routes.count(Network.of(field)).in_all().is_zero()
+}
+
+test "a route through several of the nodes counts once" (
+  sample: Sample,
+  papers: List<PaperNumber>,
+) {
+  network = Network.of(sample.field())
+  stops = papers.first_items(4).map(paper => network.node_of[paper])
+  expect "{Routes.count(network).through_any(stops)}" == "{Model.of(network).through_any(stops)}"
+}
+
+test "the routes through several nodes stay exact beyond 128 bits" {
+  field = diamonds(200)
+  routes = Routes.count(Network.of(field))
+  stops =
+    ["a3", "b90", "a199"].map(id => routes.network.node_of[field.find(id) else panic("listed")])
+  expect routes.through_any(stops) == Nat.from_u64(7).shl(197)
 }
