@@ -1,0 +1,93 @@
+// Suggests reviewers from each school in turn, leaving out anyone with a conflict.
+import ./names { Name, Person }
+import ./roster { Roster }
+import ./school { Candidate, School }
+import ./survey { Survey }
+
+// Unless the editor chooses a year, people count as active for this long after their last paper.
+const active_years = 9
+
+pub type Count = Int where it >= 1
+pub data Request { count: Count, authors: List<Name>, active_since: Int? }
+
+pub data Reviewer { candidate: Candidate, branch: Size? }
+
+// `shared` is the last paper shared with an author, or none for an author.
+pub data Conflict { person: Person, shared: Size? }
+
+pub data Suggestions {
+  roster: Roster,
+  active_since: i128,         // A year may be any Int, so the default may not fit in one.
+  reviewers: List<Reviewer>,  // In the order named.
+  is_short: Bool,             // Whether there are fewer than were asked for.
+  conflicts: List<Conflict>,  // Among the candidates, by person.
+  outside: List<Name>,        // The authors who are on no paper, which may be typing mistakes.
+}
+
+pub fn suggest(survey: Survey, request: Request) -> Suggestions {
+  roster = Roster.of(survey.field)
+  latest = survey.field.papers.last() else panic("a field with a route has papers")
+  active_since = if request.active_since is some(year) {
+    i128(year)
+  } else {
+    i128(latest.year) - active_years
+  }
+
+  schools = school.all(survey, roster, active_since)
+  authors = Set.of(request.authors.map(name => name.person))
+  shared = roster.last_shared(authors)
+  conflicts = conflicts_among(schools, authors, shared)
+  reviewers = take_turns(schools, roster, Set.of(shared.keys()), request.count)
+  is_short = reviewers.size < request.count
+  outside = on_no_paper(request.authors, roster)
+  Suggestions { roster, active_since, reviewers, is_short, conflicts, outside }
+}
+
+fn take_turns(
+  take schools: List<School>,
+  roster: Roster,
+  take barred: Set<Person>,
+  count: Count,
+) -> List<Reviewer> {
+  var turns = Deque<School>(), named = List<Reviewer>()
+  for each in take schools { turns.push_back(each) }
+  while named.size < count {
+    var current = turns.pop_front() else break
+
+    // Nobody stops being barred, so a school with nobody to name needs no more turns.
+    candidate = current.take_heaviest(barred) else continue
+    barred.add_all(roster.coauthors(candidate.person))
+    named.push(Reviewer { candidate, branch: current.branch })
+    turns.push_back(current)
+  }
+
+  named
+}
+
+fn conflicts_among(
+  schools: [School],
+  authors: Set<Person>,
+  shared: Map<Person, Size>,
+) -> List<Conflict> {
+  var conflicts = List<Conflict>()
+  for each in schools {
+    for candidate in each.candidates() {
+      person = candidate.person
+      paper = shared.get(person) else continue
+      conflicts.push(Conflict { person, shared: if authors.has(person) { none } else { paper } })
+    }
+  }
+
+  conflicts.sort_by(conflict => conflict.person)
+  conflicts.dedup()
+  conflicts
+}
+
+fn on_no_paper(authors: [Name], roster: Roster) -> List<Name> {
+  var seen = Set<Person>(), outside = List<Name>()
+  for name in authors {
+    if not roster.careers.has(name.person) and seen.add(name.person) { outside.push(name) }
+  }
+
+  outside
+}

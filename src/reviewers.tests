@@ -1,0 +1,166 @@
+import random
+import ./field
+import ./model { Model }
+import ./samples { Sample, paper_count }
+
+// A few people, in the order that settles ties, each with two spellings.
+table Writer | plain: Str | loud: Str {
+  abe        | "Abe"      | "ABE"
+  cruz       | "Cruz, M." | "CRUZ, Mia"
+  ito        | "ito"      | "ITO"
+  park       | "Park"     | "PARK"
+  park_j     | "Park, J." | "PARK, Jae"
+  park_k     | "park, k." | "PARK, Kim"
+  wu         | "Wu"       | "WU"
+}
+
+type Wanted = Int where 1 <= it <= 8
+type Since = Int where 2000 <= it <= 2004
+type BranchCount = Int where 0 <= it <= 4
+
+data Case {
+  sample: Sample,
+  bylines: [(Writer, Writer?); paper_count],  // By the number in the paper's id.
+  authors: (Writer?, Writer?),
+  count: Wanted,
+  since: Since?,
+  branches: BranchCount,
+}
+
+fn Case.byline(self, number: Int) -> List<Writer> {
+  (first, second) = @bylines[number]
+  if second is some(other) and number % 3 != 0 { [first, other] } else { [first] }
+}
+
+fn Case.submitters(self) -> List<Writer> { [@authors.0, @authors.1].filter_map(each => each) }
+
+fn Writer.spelled_on(self, number: Int) -> Str {
+  if number % 2 == 0 { @plain } else { @loud }
+}
+
+fn Writer.person(self) -> Person { names.split(@plain)[0].person }
+
+fn Case.survey(self, seed: u64) -> Survey? {
+  var rng = random.new(seed), papers = List<Text>()
+  for number, year in @sample.years {
+    authors = @byline(number).map(writer => "{writer.spelled_on(number)}").join(" & ")
+    papers.push("p{number},{year},\"{authors}\"")
+  }
+
+  var citations = @sample.supplied().map(((cited, citing)) => "{cited},{citing}")
+  rng.shuffle(edit papers)
+  rng.shuffle(edit citations)
+  var supplied = field.read_papers("id,year,authors\n{papers.join("\n")}")
+  supplied.read_citations("cited,citing\n{citations.join("\n")}")
+  Survey.of(supplied, none, survey.Settings { branches: @branches, prominent: 20 }) catch _ { none }
+}
+
+fn Case.request(self) -> Request {
+  authors = names.split(@submitters().map(writer => "{writer.loud}").join(";"))
+  Request { count: @count, authors, active_since: @since.map(year => Int(year)) }
+}
+
+// The rest is a slow model of the rules. It knows papers by the numbers in their ids.
+fn Case.papers_of(self, writer: Writer) -> List<Int> {
+  List
+    .filled_by(paper_count, number => Int(number))
+    .filter(number => @byline(number).has(writer))
+    .sorted_by(number => (@sample.years[number], number))
+}
+
+fn Case.last_year(self, writer: Writer) -> Int {
+  @sample.years[@papers_of(writer).last() else panic("a candidate has a paper")]
+}
+
+fn Case.last_shared(self, writer: Writer, others: [Writer]) -> Int? {
+  @papers_of(writer).last_where(number => @byline(number).any(other => others.has(other)))
+}
+
+fn position(found: Survey, number: Int) -> Size {
+  found.field.find("p{number}") else panic("listed")
+}
+
+fn node_of(found: Survey, number: Int) -> Size {
+  found.routes.network.node_of[position(found, number)]
+}
+
+// The writer's papers in this school, or none if the writer isn't active.
+fn Case.school_papers(self, found: Survey, turn: Int, writer: Writer) -> List<Int> {
+  since = @since else (@sample.years.max() else panic("there are papers")) - 9
+  if not @papers_of(writer).any(number => @sample.years[number] >= since) { return [] }
+  shown = [copy found.main.nodes] + found.branches.map(branch => branch.chain().nodes)
+  @papers_of(writer)
+    .filter(number => shown.find_where(nodes => nodes.has(node_of(found, number))) == turn)
+}
+
+// Each reviewer, with their school's place in the report, their weight and their last paper there.
+fn Case.slow_choice(self, found: Survey) -> List<(Writer, Int, Int, Int)> {
+  listed = Model.of(found.routes.network)
+  var avoided = @submitters(), named = List<(Writer, Int, Int, Int)>()
+  for _ in Writer.all {
+    for turn in 0..=found.branches.size {
+      var free = List<(Writer, Int, Int, Int)>()
+      for writer in Writer.all {
+        papers = @school_papers(found, turn, writer)
+        last = papers.last() else continue
+        if avoided.has(writer) or @last_shared(writer, avoided) is not none { continue }
+        free.push((writer, turn, listed.through_any(papers.map(n => node_of(found, n))), last))
+      }
+
+      best = free.min_by(each => (-each.2, -@last_year(each.0), Int(each.0))) else continue
+      avoided.push(best.0)
+      named.push(best)
+    }
+  }
+
+  named.first_items(@count)
+}
+
+test "the reviewers are those of a slow model, whatever the order of the rows" (
+  case: Case,
+  seed: u64,
+) {
+  found = case.survey(seed) else return
+  suggested = suggest(found, case.request())
+  expected = case.slow_choice(found)
+  expect suggested.reviewers.size == expected.size
+  expect suggested.is_short == (expected.size < case.count)
+  for at, (writer, turn, weight, last) in expected {
+    Reviewer { candidate, branch } = suggested.reviewers[at]
+    expect candidate.person == writer.person()
+    expect (branch else -1) == turn - 1
+    expect "{candidate.weight}" == "{weight}"
+    expect candidate.paper == position(found, last)
+    expect suggested.roster.career(candidate.person).spelling
+      == writer.spelled_on(case.papers_of(writer).last() else panic("a reviewer has a paper"))
+  }
+}
+
+test "each candidate with a conflict is listed once, whatever the order of the rows" (
+  case: Case,
+  seed: u64,
+) {
+  found = case.survey(seed) else return
+  authors = case.submitters()
+  var expected = List<Conflict>()
+  for writer in Writer.all {
+    papers =
+      List.filled_by(found.branches.size + 1, turn => case.school_papers(found, turn, writer))
+    if papers.all(each => each.is_empty()) { continue }
+    if authors.has(writer) {
+      expected.push(Conflict { person: writer.person(), shared: none })
+    } else if case.last_shared(writer, authors) is some(number) {
+      expected.push(Conflict { person: writer.person(), shared: position(found, number) })
+    }
+  }
+
+  expect suggest(found, case.request()).conflicts == expected
+}
+
+test "the default year is exact, however early the papers are" {
+  low = Int.min_value()
+  supplied = samples.field_of("a,{low} b,{low + 1}", "a>b")
+  found = Survey.of(supplied, none, survey.Settings { branches: 0, prominent: 20 })
+  expect suggest(found, Request { count: 1, authors: [], active_since: none }).active_since
+    == i128(low) - 8
+}
