@@ -5,8 +5,10 @@ import system
 import ./counts
 import ./field { Field }
 import ./manuscript
+import ./names
 import ./picture
 import ./report
+import ./reviewers { Request }
 import ./sheet
 import ./survey { Survey }
 
@@ -24,10 +26,21 @@ data Options {
   counts: cli.File?,  // save every citation's count here, as CSV
   branches: Size = 5,  // how many side branches to show
   prominent: survey.Percent = 20,  // the share of routes that makes a paper prominent
+  reviewers: reviewers.Count?,  // suggest up to this many reviewers
+  authors: cli.File?,  // the manuscript's authors, for --reviewers
+  // suggest only people with a paper from this year on (the last ten years by default)
+  active_since: Int?,
 }
+  where active_since is none or reviewers is not none or authors is not none,
+    "--active-since needs --reviewers and --authors",
+    reviewers is none or authors is not none, "--reviewers needs --authors",
+    authors is none or reviewers is not none, "--authors needs --reviewers"
 
 Options is cli.Cli {
-  papers as "PAPERS", citations as "CITATIONS", prominent as "--prominent PERCENT"
+  papers as "PAPERS",
+  citations as "CITATIONS",
+  prominent as "--prominent PERCENT",
+  active_since as "--active-since YEAR"
 }
 
 // The ways that a run can fail. Each one holds the message for the user.
@@ -45,6 +58,10 @@ fn read_field(options: Options) -> Field {
   papers = read_text(options.papers)
   citations = read_text(options.citations)
   var supplied = field.read_papers(papers) catch e { fail mistake_in(options.papers, e) }
+  if options.reviewers is not none {
+    names.check_papers(papers) catch e { fail mistake_in(options.papers, e) }
+  }
+
   supplied.read_citations(citations) catch e { fail mistake_in(options.citations, e) }
   supplied
 }
@@ -56,6 +73,14 @@ fn read_and_survey(options: Options) -> Survey {
   Survey.of(supplied, submitted, settings) catch _ {
     fail Failure.mistake("there are no routes, since no paper cites another outside its own circle")
   }
+}
+
+fn read_request(options: Options) -> Request? {
+  (some(count), some(file)) = (options.reviewers, options.authors) else return none
+  text = read_text(file)
+  authors = manuscript.read_authors(text) catch e { fail mistake_in(file, e) }
+  if authors.is_empty() { fail Failure.mistake("{file.text()}: there are no names") }
+  Request { count, authors, active_since: options.active_since }
 }
 
 // One name is one file even if it doesn't exist yet.
@@ -72,7 +97,7 @@ fn refuse_to_overwrite(output: cli.File?, other: cli.File?) {
 }
 
 fn check_output(output: cli.File?, options: Options) {
-  inputs: List<cli.File?> = [options.papers, options.citations, options.references]
+  inputs: List<cli.File?> = [options.papers, options.citations, options.references, options.authors]
   for input in inputs { refuse_to_overwrite(output, input) }
 }
 
@@ -92,8 +117,11 @@ fn save(file: cli.File, text: Str, options: Options) {
   claim before io.save_or_print(_, _) {
     io.is_same_file(file.path(), options.papers.path()) returned false
       and io.is_same_file(file.path(), options.citations.path()) returned false
-      and if options.references is some(references) {
+      and (if options.references is some(references) {
         io.is_same_file(file.path(), references.path()) returned false
+      })
+      and if options.authors is some(authors) {
+        io.is_same_file(file.path(), authors.path()) returned false
       }
   }
 
@@ -108,8 +136,11 @@ fn run(options: Options) {
   claim before save(file, _, _) {
     io.is_same_file(file.path(), options.papers.path()) returned false
       and io.is_same_file(file.path(), options.citations.path()) returned false
-      and if options.references is some(references) {
+      and (if options.references is some(references) {
         io.is_same_file(file.path(), references.path()) returned false
+      })
+      and if options.authors is some(authors) {
+        io.is_same_file(file.path(), authors.path()) returned false
       }
   }
 
@@ -121,6 +152,7 @@ fn run(options: Options) {
   }
 
   found = read_and_survey(options)
+  request = read_request(options)
 
   // Both are checked first, so that a mistake in either option saves nothing.
   refuse_to_overwrite(options.counts, options.svg)
@@ -135,7 +167,7 @@ fn run(options: Options) {
   }
 
   if is_stdout_taken { return }
-  text = report.write(found)
+  text = report.write(found, request.map(asked => reviewers.suggest(found, asked)))
   io.with_stdout(add => add(text)) catch e { fail Failure.write_failed(e.unquoted()) }
 }
 

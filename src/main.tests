@@ -470,3 +470,266 @@ test "ten citations of later papers are named, and the rest are counted" with sc
     expect run_command("papers cites --branches 0") == CommandResult { stdout }
   })
 }
+
+// Runs the command with and without these options. Returns what they add to the end of the report,
+// and expects them to change nothing else.
+fn suggestions(options: Str, others: Str = "") -> Text {
+  command = "papers cites --svg map --counts out {others}".trim()
+  plain = run_command(command)
+  saved = (read_file("map"), read_file("out"))
+  outcome = run_command("{command} --authors authors {options}")
+  expect outcome == CommandResult { stdout: outcome.stdout }
+  expect (read_file("map"), read_file("out")) == saved
+  outcome.stdout.strip_prefix("{plain.stdout}\n") else panic("the report begins as it did")
+}
+
+const fog_papers: [u8] = embed "../example/papers.csv"
+const fog_citations: [u8] = embed "../example/citations.csv"
+const fog_references: [u8] = embed "../example/references.txt"
+
+test "reviewers are suggested for the example" with scenarios {
+  with_tool(() => {
+    write_file("papers", fog_papers)
+    write_file("cites", fog_citations)
+    write_file("refs", fog_references)
+    write_file("authors", "Nair\nYoung, T.\n")
+    ending = """
+      Suggested reviewers, active since 2005
+        Álvarez: main chain, 95%, alvar25 (2025)
+        Rao: Branch A, 30%, silva05 (2005)
+        Kowalski: Branch D, 9%, kowal15 (2015)
+        Eze: Branch E, 9%, eze19 (2019)
+        Torres: main chain, 95%, sung22 (2022), 1 not cited
+        Yılmaz: Branch D, 9%, fisch09 (2009)
+
+      Left out for a conflict
+        Adeyemi: wrote adey15 (2015) with an author
+        Nair: an author
+
+      Authors that aren't among the papers
+        Young, T.
+
+      """
+    expect suggestions("--reviewers 6 --active-since 2005", "--references refs") == ending
+  })
+}
+
+test "a route through two of a person's papers counts once, and a school with nobody is skipped"
+    with scenarios {
+  with_tool(() => {
+    listed = """
+      id,year,authors
+      a,2016,Abe
+      b1,2018,Ueda
+      b2,2018,Bose
+      b3,2018,Cruz
+      c,2020,Zhou
+      d1,2022,Ueda
+      d2,2022,Bose
+      e,2025,Young
+      """
+    write_file("papers", listed)
+    write_file(
+      "cites",
+      "citing,cited\nb1,a\nb2,a\nb3,a\nc,b1\nc,b2\nc,b3\nd1,c\nd2,c\ne,d1\ne,d2\n",
+    )
+    write_file("authors", "Young\n")
+    ending = """
+      Suggested reviewers, active since 2016
+        Zhou: main chain, 100%, c (2020)
+        Bose: Branch A, 50%, d2 (2022)
+        Cruz: Branch C, 33%, b3 (2018)
+        Abe: main chain, 100%, a (2016)
+        Ueda: main chain, 66%, d1 (2022)
+        no more to suggest
+
+      Left out for a conflict
+        Young: an author
+
+      """
+    expect suggestions("--reviewers 9") == ending
+  })
+}
+
+test "a person is matched by surname and letter, and spelled as on their last paper"
+    with scenarios {
+  with_tool(() => {
+    listed = """
+      id,year,authors
+      p1,2018,"Park, J., & Lee, K."
+      p2,2019,"Park and Park, K., et al."
+      p3,2020,"Anderson, B.;; Sand, M."
+      p4,2021,"PARK, Jae; Ng"
+      p5,2022,"King, M., Jr."
+      p6,2023,
+      x,2024,"anderson,  Bo"
+      """
+    write_file("papers", listed)
+    write_file("cites", "citing,cited\np2,p1\np3,p2\np4,p3\np5,p4\np6,p5\n")
+    write_file("authors", "\"park, J. H.\"\r\n\r\nYoung, T. & Ng, A.\r\nYOUNG, Tom\r\n")
+    ending = """
+      Suggested reviewers, active since 2015
+        anderson, Bo: main chain, 100%, p3 (2020)
+        King, M., Jr.: main chain, 100%, p5 (2022)
+        Park: main chain, 100%, p2 (2019)
+        no more to suggest
+
+      Left out for a conflict
+        Lee, K.: wrote p1 (2018) with an author
+        Ng: wrote p4 (2021) with an author
+        PARK, Jae: an author
+
+      Authors that aren't among the papers
+        Young, T.
+        Ng, A.
+
+      """
+    expect suggestions("--reviewers 5") == ending
+  })
+}
+
+test "a paper on no route makes a person active, or gives them a conflict" with scenarios {
+  with_tool(() => {
+    listed = """
+      id,year,authors
+      old,1990,Moss; Reed
+      mid,2015,Hale
+      new,2016,Iyer
+      top,2020,Shaw
+      aside,2025,Moss; Wu
+      thesis,1985,Shaw; Young
+      note,2001,Young; Shaw; Wu
+      """
+    write_file("papers", listed)
+    write_file("cites", "citing,cited\nmid,old\nnew,mid\ntop,new\n")
+    write_file("authors", "Young\n")
+    ending = """
+      Suggested reviewers, active since 2016
+        Moss: main chain, 100%, old (1990)
+        Iyer: main chain, 100%, new (2016)
+        no more to suggest
+
+      Left out for a conflict
+        Shaw: wrote note (2001) with an author
+
+      """
+    expect suggestions("--reviewers 3") == ending
+  })
+}
+
+test "a group's papers belong to its school, and all of a reviewer's omissions are counted"
+    with scenarios {
+  with_tool(() => {
+    listed = """
+      id,year,authors
+      a,2017,Diaz; Egan
+      g1,2019,Fox
+      g2,2019,Fox; Gill
+      s,2019,Diaz; Holt
+      t,2019,Ito
+      m,2021,Jain
+      z,2023,Egan; Kerr
+      """
+    write_file("papers", listed)
+    write_file("cites", "citing,cited\ng1,a\ng1,g2\ng2,g1\ns,a\nt,a\nm,g2\nm,s\nm,t\nz,m\nz,g1\n")
+    write_file("refs", "a\nm\n")
+    write_file("authors", "Young\n")
+    ending = """
+      Suggested reviewers, active since 2014
+        Egan: main chain, 100%, z (2023), 1 not cited
+        Holt: Branch A, 25%, s (2019), 1 not cited
+        Ito: Branch B, 25%, t (2019), 1 not cited
+        Jain: main chain, 75%, m (2021)
+        Fox: main chain, 50%, g2 (2019), 2 not cited
+
+      Authors that aren't among the papers
+        Young
+
+      """
+    expect suggestions("--reviewers 5", "--references refs") == ending
+  })
+}
+
+test "with nobody to suggest, the report says so, and has no empty section" with scenarios {
+  with_tool(() => {
+    write_file("authors", "Abe")
+    expect suggestions("--reviewers 1 --active-since 1996")
+      == "Suggested reviewers, active since 1996\n  no more to suggest\n"
+  })
+}
+
+test "a name's control codes don't reach the terminal" with scenarios {
+  with_tool(() => {
+    write_file("papers", "id,year,authors\na,1990,A\u{1b}\nb,1990,B\u{1b}\nc,1990,\nd,1990,\n")
+    write_file("authors", "A\u{1b}; C\u{1b}")
+    ending = """
+      Suggested reviewers, active since 1981
+        B\u{fffd}: main chain, 50%, b (1990)
+
+      Left out for a conflict
+        A\u{fffd}: an author
+
+      Authors that aren't among the papers
+        C\u{fffd}
+
+      """
+    expect suggestions("--reviewers 1") == ending
+  })
+}
+
+test "a name with three commas is refused only with --reviewers, and nothing is saved"
+    with scenarios {
+  command = "papers cites --authors authors --reviewers 2 --svg map --counts out"
+  problem = `the name "Park, J., Lee, K." has three or more commas. Put ";" between names`
+  with_tool(() => {
+    write_file("authors", "Ng\nPark, J., Lee, K.\n")
+    expect run_command(command) == refusal(1, "authors: line 2: {problem}")
+
+    write_file("papers", "id,year,authors\na,2020,Abe\nb,2021,\"Park, J., Lee, K., & Kim, S.\"\n")
+    write_file("cites", "citing,cited\nb,a\n")
+    write_file("authors", "Lee, K.\n")
+    expect run_command(command) == refusal(1, "papers: line 3: {problem}")
+    expect read_file("map") is none and read_file("out") is none
+    expect run_command("papers cites").exit_code == 0
+  })
+}
+
+test "an authors file that's missing or has no names is refused, and nothing is saved"
+    with scenarios {
+  command = "papers cites --authors authors --reviewers 2 --svg map"
+  text = each("", "\u{feff}\r\n", "\"\"\n ; et al.\n")
+  with_tool(() => {
+    expect run_command(command) == refusal(2, "authors: no such file or folder")
+    write_file("authors", text)
+    expect run_command(command) == refusal(1, "authors: there are no names")
+    expect read_file("map") is none
+  })
+}
+
+test "an option for reviewers is refused without those that it needs" with scenarios {
+  (options, message) = each(
+    ("--reviewers 2", "--reviewers needs --authors"),
+    ("--reviewers 2 --active-since 1990", "--reviewers needs --authors"),
+    ("--authors authors", "--authors needs --reviewers"),
+    ("--authors authors --active-since 1990", "--authors needs --reviewers"),
+    ("--active-since 1990", "--active-since needs --reviewers and --authors"),
+    ("--authors authors --reviewers 0", "--reviewers"),
+  )
+
+  with_tool(() => {
+    write_file("authors", "Young\n")
+    outcome = run_command("papers cites {options}")
+    expect outcome.exit_code == 2 and outcome.stdout.is_empty()
+    expect outcome.stderr.starts_with("mainline: {message}")
+  })
+}
+
+test "the authors file is never overwritten" with scenarios {
+  output = each("--svg", "--counts")
+  with_tool(() => {
+    write_file("authors", "Young\n")
+    expect run_command("papers cites --authors authors --reviewers 2 {output} ./authors")
+      == refusal(2, "saving ./authors would overwrite authors")
+    expect read_file("authors") == "Young\n"
+  })
+}

@@ -5,18 +5,25 @@ import ./branches
 import ./field { Citation }
 import ./main_chain { Chain }
 import ./manuscript { Manuscript }
+import ./reviewers { Suggestions }
 import ./survey { Survey }
 import ./wording
 
 const max_named_citations = 10
 
-pub fn write(survey: Survey) -> Text {
+pub fn write(survey: Survey, suggestions: Suggestions? = none) -> Text {
   var sections: List<Text> = [summary(survey), main_section(survey)]
   for at in 0..survey.branches.size { sections.push(branch_section(survey, at)) }
   for node, _ in survey.groups { sections.push(group_section(survey, node)) }
   if survey.manuscript is some(submitted) {
     sections.push(overlooked_section(survey))
     if not submitted.outside.is_empty() { sections.push(outside_section(submitted)) }
+  }
+
+  if suggestions is some(suggested) {
+    sections.push(reviewers_section(survey, suggested))
+    if not suggested.conflicts.is_empty() { sections.push(conflicts_section(survey, suggested)) }
+    if not suggested.outside.is_empty() { sections.push(outside_authors_section(suggested)) }
   }
 
   sections.join("\n")
@@ -37,12 +44,10 @@ fn later_table(survey: Survey) -> Text {
 }
 
 fn describe_citation(survey: Survey, citation: Citation) -> Text {
-  citing = survey.field.papers[citation.citing]
-  cited = survey.field.papers[citation.cited]
   node_of = survey.routes.network.node_of
   node = node_of[citation.citing]
   place = if node == node_of[citation.cited] { ", within {survey.name(node)}" } else { "" }
-  "{citing.id} ({citing.year}) cites {cited.id} ({cited.year}){place}"
+  "{dated(survey, citation.citing)} cites {dated(survey, citation.cited)}{place}"
 }
 
 fn main_section(survey: Survey) -> Text {
@@ -108,5 +113,47 @@ fn outside_section(submitted: Manuscript) -> Text {
     + submitted.outside.map(id => line("  {id}")).join("")
 }
 
-// Ids come from other people's files, and so may hold a terminal's control codes.
+fn reviewers_section(survey: Survey, suggested: Suggestions) -> Text {
+  omitted = Set.of(survey.omissions())
+  var text = line("Suggested reviewers, active since {suggested.active_since}")
+  for reviewer in suggested.reviewers {
+    candidate = reviewer.candidate
+    career = suggested.roster.career(candidate.person)
+    school = if reviewer.branch is some(at) { "Branch {branches.letter(at)}" } else { "main chain" }
+    share = wording.percent(candidate.weight, survey.route_count)
+    missed = career.papers.count(paper => omitted.has(paper))
+    note = if missed > 0 { ", {missed.with_commas()} not cited" } else { "" }
+    text.add(line("  {career.spelling}: {school}, {share}, {dated(survey, candidate.paper)}{note}"))
+  }
+
+  if suggested.is_short { text.add(line("  no more to suggest")) }
+  text
+}
+
+fn conflicts_section(survey: Survey, suggested: Suggestions) -> Text {
+  var text = line("Left out for a conflict")
+  for conflict in suggested.conflicts {
+    reason = if conflict.shared is some(paper) {
+      "wrote {dated(survey, paper)} with an author"
+    } else {
+      "an author"
+    }
+
+    text.add(line("  {suggested.roster.career(conflict.person).spelling}: {reason}"))
+  }
+
+  text
+}
+
+fn outside_authors_section(suggested: Suggestions) -> Text {
+  line("Authors that aren't among the papers")
+    + suggested.outside.map(name => line("  {name.spelling}")).join("")
+}
+
+fn dated(survey: Survey, position: Size) -> Text {
+  paper = survey.field.papers[position]
+  "{paper.id} ({paper.year})"
+}
+
+// Ids and names come from other people's files, and so may hold a terminal's control codes.
 fn line(text: Str) -> Text { "{printf.replace_control_chars(text)}\n" }

@@ -6,10 +6,11 @@ mkdir kept sub
 printf 'id,year\na,1990\nb,1991\n' > kept/papers
 printf 'citing,cited\nb,a\n' > kept/citations
 printf 'a\n' > kept/references
+printf 'Young\n' > kept/authors
 cp kept/* .
 ln -s . here
 
-run() { "$PROGRAM" papers citations --references references "$@"; }
+run() { "$PROGRAM" papers citations --references references --authors authors --reviewers 1 "$@"; }
 
 expect_refusal() {
   code=0
@@ -19,7 +20,7 @@ expect_refusal() {
   cmp "$input" "kept/$input" >&2
 }
 
-for input in papers citations references; do
+for input in papers citations references authors; do
   ln -sf "$input" symbolic
   ln -sf symbolic twice
   ln -f "$input" hard
