@@ -1,6 +1,7 @@
 // Suggests reviewers from each school in turn, leaving out anyone with a conflict.
 import ./names { Name, Person }
 import ./roster { Roster }
+import ./routes { Routes }
 import ./school { Candidate, School }
 import ./survey { Survey }
 
@@ -37,7 +38,7 @@ pub fn suggest(survey: Survey, request: Request) -> Suggestions {
   authors = Set.of(request.authors.map(name => name.person))
   shared = roster.last_shared(authors)
   conflicts = conflicts_among(schools, authors, shared)
-  reviewers = take_turns(schools, roster, Set.of(shared.keys()), request.count)
+  reviewers = take_turns(schools, survey.routes, roster, Set.of(shared.keys()), request.count)
   is_short = reviewers.size < request.count
   outside = on_no_paper(request.authors, roster)
   Suggestions { roster, active_since, reviewers, is_short, conflicts, outside }
@@ -45,6 +46,7 @@ pub fn suggest(survey: Survey, request: Request) -> Suggestions {
 
 fn take_turns(
   take schools: List<School>,
+  routes: Routes,
   roster: Roster,
   take barred: Set<Person>,
   count: Count,
@@ -55,7 +57,7 @@ fn take_turns(
     var current = turns.pop_front() else break
 
     // Nobody stops being barred, so a school with nobody to name needs no more turns.
-    candidate = current.take_heaviest(barred) else continue
+    candidate = current.take_heaviest(routes, barred) else continue
     barred.add_all(roster.coauthors(candidate.person))
     named.push(Reviewer { candidate, branch: current.branch })
     turns.push_back(current)

@@ -1,7 +1,10 @@
 // A school is the main chain or a branch. It offers its candidates for reviewer, heaviest first.
+// An exact weight can take a pass over the whole field, so each candidate waits with an estimate
+// that's never too low, and is only weighed on reaching the front.
 import big { Nat }
 import ./names { Person }
 import ./roster { Roster }
+import ./routes { Routes }
 import ./survey { Survey }
 
 pub data Candidate {
@@ -9,12 +12,15 @@ pub data Candidate {
   last_year: Int,     // Of the person's last paper anywhere.
   paper: Size,        // Their last paper in this school.
   stops: List<Size>,  // The school's nodes that hold their papers, in the school's order.
-  weight: Nat,        // How many routes pass one of those.
+  weight: Nat,        // How many routes pass one of those, or more until `is_exact`.
+  is_exact: Bool = false,
 }
 
 pub type School {
   pub readonly branch: Size?,  // Its position among the branches, unless it's the main chain.
   waiting: Heap<Candidate>,
+  // The exact weights so far, by stops, which coauthors share.
+  counted: Map<List<Size>, Nat> = Map(),
 }
 
 // The schools in the report's order.
@@ -48,10 +54,7 @@ fn School.of(branch: Size?, survey: Survey, roster: Roster, active_since: i128) 
   }
 
   var candidates = found.values()
-  for edit candidate in candidates {
-    candidate.weight = survey.routes.through_any(candidate.stops)
-  }
-
+  for edit candidate in candidates { candidate.estimate(survey) }
   School { branch, waiting: Heap.of(candidates, is_ahead) }
 }
 
@@ -59,12 +62,32 @@ fn School.of(branch: Size?, survey: Survey, roster: Roster, active_since: i128) 
 pub fn School.candidates(self) -> [Candidate] { @waiting.unordered() }
 
 // Takes the heaviest candidate who isn't barred, and drops those who were passed over.
-pub fn School.take_heaviest(edit self, barred: Set<Person>) -> Candidate? {
-  while @waiting.pop(is_ahead) is some(candidate) {
-    if not barred.has(candidate.person) { return candidate }
+pub fn School.take_heaviest(edit self, routes: Routes, barred: Set<Person>) -> Candidate? {
+  loop {
+    var candidate = try @waiting.pop(is_ahead)
+    if barred.has(candidate.person) { continue }
+    if candidate.is_exact { return candidate }
+    candidate.weight =
+      @counted.get_or_insert_by(candidate.stops, () => routes.through_any(candidate.stops))
+    candidate.is_exact = true
+    @waiting.push(candidate, is_ahead)
+  }
+}
+
+// Sets the weight to a number that the true one can't be above. A school's nodes lie on one route,
+// so each way in to a stop can go on to the next stop, and then by each way on from there. Those
+// routes were counted at both stops.
+fn Candidate.estimate(edit self, survey: Survey) {
+  var most = Nat.zero(), least = Nat.zero()
+  for at, stop in @stops {
+    through = survey.routes.through(stop)
+    repeated = if at == 0 { Nat.zero() } else { survey.routes.along(@stops[at - 1], stop) }
+    most = most.add(through).checked_sub(repeated) else panic("those routes pass this stop")
+    if through.compare(least) > 0 { least = through }
   }
 
-  none
+  @weight = if most.compare(survey.route_count) < 0 { most } else { survey.route_count }
+  @is_exact = @weight == least
 }
 
 fn is_ahead(a: Candidate, b: Candidate) -> Bool {

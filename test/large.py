@@ -3,6 +3,7 @@
 import csv
 import os
 import random
+import re
 import subprocess
 from xml.etree import ElementTree
 
@@ -60,6 +61,64 @@ def test_large_circle(size):
     assert named[10:] == ["  and 109 more"]
 
 
+def suggest(references, bylines):
+    """Asks for ten reviewers of a manuscript by the first paper's authors, and checks the rules that
+    must hold. Returns the main chain's papers, and each reviewer's name, school and share."""
+    with open("papers.csv", "w") as papers, open("citations.csv", "w") as citations:
+        papers.write("id,year,authors\n")
+        citations.write("citing,cited\n")
+        for paper, cited in enumerate(references):
+            papers.write(f"{paper},{paper},{' & '.join(bylines[paper])}\n")
+            citations.writelines(f"{paper},{other}\n" for other in cited)
+    with open("authors.txt", "w") as authors:
+        authors.write("\n".join(bylines[0]))
+    options = "papers.csv citations.csv --authors authors.txt --reviewers 10 --active-since 0"
+    command = [os.environ["PROGRAM"], *options.split()]
+    sections = subprocess.check_output(command, encoding="utf-8", timeout=30).split("\n\n")
+    chain = [int(row.split("%")[1].split()[0]) for row in sections[1].splitlines()[2:]]
+    named = [re.match(r"  (.*): (.*), (.*)%", row).groups() for row in sections[-2].splitlines()[1:]]
+    people = {name for name, _, _ in named}
+    assert len(people) == 10
+    for byline in map(set, bylines):
+        assert len(byline & people) <= (0 if byline & set(bylines[0]) else 1), byline
+    return chain, named
+
+
+def routes_avoiding(references, avoided):
+    ways_in = []
+    for paper, cited in enumerate(references):
+        ways_in.append(0 if paper in avoided else sum(ways_in[c] for c in cited) if cited else 1)
+    latest = set(range(len(references))).difference(*references)
+    return sum(ways_in[paper] for paper in latest if references[paper])
+
+
+def random_bylines(size, people):
+    rng = random.Random(2)
+    return [[f"N{person}" for person in rng.sample(range(people), 3)] for _ in range(size)]
+
+
+def test_reviewers_of_dense_field(size):
+    rng = random.Random(1)
+    references = [rng.sample(range(n - 500, n), 10) if n >= 500 else [] for n in range(size)]
+    bylines = random_bylines(size, size // 5)
+    chain, named = suggest(references, bylines)
+    total = routes_avoiding(references, set())
+    shares = [(name, int(share)) for name, school, share in named if school == "main chain"]
+    assert len(shares) == 2
+    for name, share in shares:
+        avoiding = routes_avoiding(references, {p for p in chain if name in bylines[p]})
+        assert share == 100 * (total - avoiding) // total
+
+
+def test_reviewers_of_long_chain(size):
+    """One of the two routes goes around the whole chain, so weighing everyone would take minutes."""
+    references = [[]] + [[paper] for paper in range(size - 2)] + [[0, size - 2]]
+    _, named = suggest(references, random_bylines(size, size // 3))
+    assert [share for _, _, share in named] == ["100"] + ["50"] * 9
+
+
 test_dense_field(20_000)
 test_long_chain(20_000)
 test_large_circle(100_000)
+test_reviewers_of_dense_field(100_000)
+test_reviewers_of_long_chain(100_000)
