@@ -6,6 +6,7 @@ import ./listing {
   uses_link,
 }
 import ./network { Network, has_no_repeats, is_link }
+import ./stretches { Stretches }
 
 part proofs/routes
 
@@ -47,7 +48,12 @@ spec fn ways_on_by(network: Network, node: Int, links: Int) -> Int {
 
 // A network with its routes counted. A link's count is worked out when it's asked for, since there
 // are many more links than nodes, and a count can have thousands of digits.
-pub type Routes { pub readonly network: Network, inward: List<Nat>, onward: List<Nat> }
+pub type Routes {
+  pub readonly network: Network,
+  inward: List<Nat>,
+  onward: List<Nat>,
+  stretches: Stretches,
+}
   claim @inward.size == @network.nodes.size, @onward.size == @network.nodes.size
   claim every node, ways in @inward { ways.value() == ways_in(@network, node) }
   claim every node, ways in @onward { ways.value() == ways_on(@network, node) }
@@ -57,7 +63,8 @@ pub fn Routes.count(take network: Network) -> Routes {
 
   inward = count_ways_in(network)
   onward = count_ways_on(network)
-  Routes { network, inward, onward }
+  found = stretches.find(network)
+  Routes { network, inward, onward, stretches: found }
 }
 
 fn count_ways_in(network: Network) -> List<Nat> {
@@ -153,26 +160,29 @@ pub fn Routes.in_all(self) -> Nat {
 }
 
 // The number of routes that at least one of these nodes is on. Each is counted at the last of them
-// that it passes. This takes a pass over the links between the first and the last of the nodes.
+// that it passes. This takes a pass over the stretches from the last of the nodes to the first.
 pub fn Routes.through_any(self, stops: [Size]) -> Nat {
-  (some(first), some(last)) = (stops.min(), stops.max()) else return Nat.zero()
-  is_stop = Set.of(stops)
+  marked = stops.map(stop => @stretches.of_node[stop])
+  (some(low), some(high)) = (marked.min(), marked.max()) else return Nat.zero()
+  is_marked = Set.of(marked)
 
-  // For each node from the first stop to the last, the ways on from it that pass a stop.
-  var passing = List.filled(last + 1 - first, Nat.zero()), sum = Nat.zero()
-  for node in reverse first..last + 1 {
+  // For each stretch from `low` up, the ways on from it that pass a stop.
+  var passing = List<Nat>(), sum = Nat.zero()
+  for stretch in low..high + 1 {
+    node = @stretches.ends[stretch]
     var ways = Nat.zero()
     for next in @network.nodes[node].later {
-      if next <= last { ways = ways.add(passing[next - first]) }
+      ahead = @stretches.of_node[next]
+      if ahead >= low { ways = ways.add(passing[ahead - low]) }
     }
 
-    if is_stop.has(node) and not @network.nodes[node].is_isolated() {
+    if is_marked.has(stretch) and not @network.nodes[node].is_isolated() {
       clear = @onward[node].checked_sub(ways) else panic("those are among its ways on")
       sum = sum.add(@inward[node].mul(clear))
       ways = @onward[node]
     }
 
-    passing[node - first] = ways
+    passing.push(ways)
   }
 
   sum

@@ -111,10 +111,17 @@ def test_reviewers_of_dense_field(size):
 
 
 def test_reviewers_of_long_chain(size):
-    """One of the two routes goes around the whole chain, so weighing everyone would take minutes."""
+    """One of the two routes goes around the whole chain, so nearly everyone is on just half of them."""
     references = [[]] + [[paper] for paper in range(size - 2)] + [[0, size - 2]]
     _, named = suggest(references, random_bylines(size, size // 3))
     assert [share for _, _, share in named] == ["100"] + ["50"] * 9
+
+
+def test_reviewers_of_chain_with_shortcuts(size):
+    """Nearly everyone is on all the routes but one, and no estimate tells them apart."""
+    references = [[]] + [[n] + [n - 1] * (n % 2000 == 1999) for n in range(size - 2)] + [[0, size - 2]]
+    _, named = suggest(references, random_bylines(size, size // 3))
+    assert [share for _, _, share in named] == ["100"] + ["99"] * 9
 
 
 test_dense_field(20_000)
@@ -122,3 +129,4 @@ test_long_chain(20_000)
 test_large_circle(100_000)
 test_reviewers_of_dense_field(100_000)
 test_reviewers_of_long_chain(100_000)
+test_reviewers_of_chain_with_shortcuts(100_000)
