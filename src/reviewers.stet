@@ -1,6 +1,6 @@
 // Suggests reviewers from each school in turn, leaving out anyone with a conflict.
 import ./names { Name, Person }
-import ./roster { Roster }
+import ./roster { Roster, share_a_paper }
 import ./routes { Routes }
 import ./school { Candidate, School }
 import ./survey { Survey }
@@ -25,7 +25,32 @@ pub data Suggestions {
   outside: List<Name>,        // The authors who are on no paper, which may be typing mistakes.
 }
 
+spec fn are_apart(roster: Roster, a: Person, b: Person) -> Bool {
+  a != b and not share_a_paper(roster, a, b)
+}
+
+spec fn are_all_apart(roster: Roster, named: [Reviewer]) -> Bool {
+  every j in 0..named.size {
+    every i in 0..j {
+      are_apart(roster, named[i].candidate.person, named[j].candidate.person)
+    }
+  }
+}
+
 pub fn suggest(survey: Survey, request: Request) -> Suggestions {
+  claim identical(result.roster, Roster.of(survey.field))
+
+  // Nobody suggested is an author of the manuscript or shares a paper with one.
+  claim every reviewer in result.reviewers {
+    every author in request.authors {
+      are_apart(result.roster, reviewer.candidate.person, author.person)
+    }
+  }
+
+  // No two suggested share a paper, and nobody is suggested twice.
+  claim are_all_apart(result.roster, result.reviewers)
+  claim result.reviewers.size <= request.count
+
   roster = Roster.of(survey.field)
   latest = survey.field.papers.last() else panic("a field with a route has papers")
   active_since = if request.active_since is some(year) {
@@ -51,9 +76,26 @@ fn take_turns(
   take barred: Set<Person>,
   count: Count,
 ) -> List<Reviewer> {
+  claim result.size <= count, are_all_apart(roster, result)
+  claim every reviewer in result {
+    person = reviewer.candidate.person
+    share_a_paper(roster, person, person) and not (old barred).has(person)
+  }
+
   var turns = Deque<School>(), named = List<Reviewer>()
   for each in take schools { turns.push_back(each) }
   while named.size < count {
+    invariant are_all_apart(roster, named)
+    invariant every person in old barred { barred.has(person) }
+    invariant every reviewer in named {
+      person = reviewer.candidate.person
+      share_a_paper(roster, person, person)
+        and not (old barred).has(person)
+        and every other: Person {
+          if share_a_paper(roster, person, other) { barred.has(other) }
+        }
+    }
+
     var current = turns.pop_front() else break
 
     // Nobody stops being barred, so a school with nobody to name needs no more turns.

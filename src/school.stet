@@ -63,6 +63,8 @@ pub fn School.candidates(self) -> [Candidate] { @waiting.unordered() }
 
 // Takes the heaviest candidate who isn't barred, and drops those who were passed over.
 pub fn School.take_heaviest(edit self, routes: Routes, barred: Set<Person>) -> Candidate? {
+  claim if result is some(candidate) { not barred.has(candidate.person) }
+
   loop {
     var candidate = try @waiting.pop(is_ahead)
     if barred.has(candidate.person) { continue }
