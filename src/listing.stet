@@ -33,6 +33,14 @@ pub spec fn routes_through(network: Network, node: Size) -> Int {
   all_routes(network).count(route => route.has(node))
 }
 
+pub spec fn passes_any(route: [Size], stops: [Size]) -> Bool {
+  any stop in stops { route.has(stop) }
+}
+
+pub spec fn routes_through_any(network: Network, stops: [Size]) -> Int {
+  all_routes(network).count(route => passes_any(route, stops))
+}
+
 pub spec fn all_routes(network: Network) -> [List<Size>] {
   routes_from(network, network.nodes.size)
 }

@@ -2,13 +2,14 @@
 // which nothing cites.
 import big { Nat }
 import ./listing {
-  all_routes, each_after, routes_along, routes_from, routes_through, starts_at, tails, tails_by,
+  all_routes, each_after, is_route, leads_to_latest, lists_each_route_once, passes_any,
+  routes_through_any, routes_along, routes_from, routes_through, starts_at, tails, tails_by,
   uses_link,
 }
 import ./network { Network, has_no_repeats, is_link }
-import ./stretches { Stretches }
+import ./stretches { Stretches, are_stretches, end_of, runs_on }
 
-part proofs/routes
+part proofs/routes, proofs/stops
 
 // The number of ways to reach this node from an earliest one.
 spec fn ways_in(network: Network, node: Int) -> Int {
@@ -57,6 +58,7 @@ pub type Routes {
   claim @inward.size == @network.nodes.size, @onward.size == @network.nodes.size
   claim every node, ways in @inward { ways.value() == ways_in(@network, node) }
   claim every node, ways in @onward { ways.value() == ways_on(@network, node) }
+  claim are_stretches(@network, @stretches.ends, @stretches.of_node, 0)
 
 pub fn Routes.count(take network: Network) -> Routes {
   claim result.network == old network
@@ -162,28 +164,59 @@ pub fn Routes.in_all(self) -> Nat {
 // The number of routes that at least one of these nodes is on. Each is counted at the last of them
 // that it passes. This takes a pass over the stretches from the last of the nodes to the first.
 pub fn Routes.through_any(self, stops: [Size]) -> Nat {
+  claim result.value() == routes_through_any(@network, stops)
+
   marked = stops.map(stop => @stretches.of_node[stop])
   (some(low), some(high)) = (marked.min(), marked.max()) else return Nat.zero()
   is_marked = Set.of(marked)
+  spec ends = stops.map(stop => end_of(@network, stop))
+  prove every at, stretch in marked { ends[at] == @stretches.ends[stretch] }
+  prove every stretch, end in @stretches.ends { is_marked.has(stretch) == ends.has(end) }
+  prove every end in ends { @stretches.ends[high] <= end <= @stretches.ends[low] }
+  proof none_counted_between(@network, ends, @stretches.ends[low] + 1, @network.nodes.size)
 
   // For each stretch from `low` up, the ways on from it that pass a stop.
   var passing = List<Nat>(), sum = Nat.zero()
   for stretch in low..high + 1 {
+    invariant passing.size == stretch - low
+    invariant every done, ways in passing {
+      ways.value() == tails_passing(@network, @stretches.ends[low + done], ends)
+    }
+
+    invariant sum.value() == counted_from(
+      @network,
+      ends,
+      if stretch == low { @stretches.ends[low] + 1 } else { @stretches.ends[stretch - 1] },
+    )
+
     node = @stretches.ends[stretch]
+    proof tails_passing_adds_up(@network, node, ends)
+    if stretch > low {
+      proof none_counted_between(@network, ends, node + 1, @stretches.ends[stretch - 1])
+    }
+
     var ways = Nat.zero()
-    for next in @network.nodes[node].later {
+    later_nodes = @network.nodes[node].later
+    for at, next in later_nodes {
+      invariant ways.value() == later_nodes[..at].sum(each => tails_passing(@network, each, ends))
+
       ahead = @stretches.of_node[next]
+      proof stretch_passes_as_its_end(@network, next, stops)
+      proof nothing_to_pass_beyond(@network, end_of(@network, next), ends)
       if ahead >= low { ways = ways.add(passing[ahead - low]) }
     }
 
-    if is_marked.has(stretch) and not @network.nodes[node].is_isolated() {
+    if is_marked.has(stretch) {
       clear = @onward[node].checked_sub(ways) else panic("those are among its ways on")
-      sum = sum.add(@inward[node].mul(clear))
+      if not @network.nodes[node].is_isolated() { sum = sum.add(@inward[node].mul(clear)) }
       ways = @onward[node]
     }
 
     passing.push(ways)
   }
 
+  proof none_counted_between(@network, ends, 0, @stretches.ends[high])
+  proof last_stops_count_routes(@network, ends)
+  proof ends_stand_for_stops(@network, stops)
   sum
 }

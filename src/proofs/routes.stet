@@ -70,30 +70,27 @@ spec fn earlier(network: Network, node: Int) -> [Size] {
   if 0 <= node < network.nodes.size { network.nodes[node].earlier } else { [] }
 }
 
-// Say that `amount` is put in at one node, and each node gathers what those that cite it have. Then
-// the earliest nodes get it once for each way in. The proof adds up a table that has a cell for
-// each link, by `later` and then by `earlier`, which is why they have to mirror each other.
-proof fn gathered_once_for_each_way_in(
+// Say that an amount is put in at each node, and each node gathers what those that cite it have.
+// Then the earliest nodes get each amount once for each way in. The proof adds up a table that has
+// a cell for each link, by `later` and then by `earlier`, which is why they have to mirror each
+// other.
+proof fn each_gathered_for_each_way_in(
   network: Network,
-  source: Int,
-  amount: Int,
+  amount: fn(Int) -> Int,
   has: fn(Int) -> Int,
 ) {
-  require 0 <= source < network.nodes.size
   require every node in 0..network.nodes.size {
-    has(node)
-      == later(network, node).sum(next => has(next)) + if node == source { amount } else { 0 }
+    has(node) == later(network, node).sum(next => has(next)) + amount(node)
   }
 
   claim range_list(0, network.nodes.size)
       .sum(node => if is_earliest(network, node) { has(node) } else { 0 })
-    == ways_in(network, source) * amount
+    == range_list(0, network.nodes.size).sum(node => ways_in(network, node) * amount(node))
 
   count = network.nodes.size
   all = range_list(0, count)
   prove every from in 0..count {
-    ways_in(network, from) * has(from)
-        - (if from == source { ways_in(network, source) * amount } else { 0 })
+    ways_in(network, from) * has(from) - ways_in(network, from) * amount(from)
       == all.sum(to => if is_link(network, from, to) {
         ways_in(network, from) * has(to)
       } else {
@@ -131,16 +128,34 @@ proof fn gathered_once_for_each_way_in(
     all,
     all,
     (from, to) => if is_link(network, from, to) { ways_in(network, from) * has(to) } else { 0 },
-    from => ways_in(network, from) * has(from)
-      - (if from == source { ways_in(network, source) * amount } else { 0 }),
+    from => ways_in(network, from) * has(from) - ways_in(network, from) * amount(from),
     to => ways_in(network, to) * has(to) - (if is_earliest(network, to) { has(to) } else { 0 }),
   )
+}
+
+// The same, with an amount at just one node.
+proof fn gathered_once_for_each_way_in(
+  network: Network,
+  source: Int,
+  amount: Int,
+  has: fn(Int) -> Int,
+) {
+  require 0 <= source < network.nodes.size
+  require every node in 0..network.nodes.size {
+    has(node)
+      == later(network, node).sum(next => has(next)) + if node == source { amount } else { 0 }
+  }
+
+  claim range_list(0, network.nodes.size)
+      .sum(node => if is_earliest(network, node) { has(node) } else { 0 })
+    == ways_in(network, source) * amount
+
+  each_gathered_for_each_way_in(network, node => if node == source { amount } else { 0 }, has)
   sum_differs_at(
-    all,
+    range_list(0, network.nodes.size),
     source,
-    from => ways_in(network, from) * has(from),
-    from => ways_in(network, from) * has(from)
-      - (if from == source { ways_in(network, source) * amount } else { 0 }),
+    node => ways_in(network, node) * (if node == source { amount } else { 0 }),
+    _ => 0,
   )
 }
 
