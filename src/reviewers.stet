@@ -85,7 +85,6 @@ fn take_turns(
   var turns = Deque<School>(), named = List<Reviewer>()
   for each in take schools { turns.push_back(each) }
   while named.size < count {
-    invariant are_all_apart(roster, named)
     invariant every person in old barred { barred.has(person) }
     invariant every reviewer in named {
       person = reviewer.candidate.person

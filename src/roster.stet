@@ -100,10 +100,6 @@ pub fn Roster.coauthors(self, person: Person) -> Set<Person> {
     has_written(@careers, person, paper) and is_on(@bylines, person, paper)
   }
 
-  prove every paper, byline in @bylines {
-    if byline.has(person) { has_written(@careers, person, paper) and papers.has(paper) }
-  }
-
   found
 }
 

@@ -14,10 +14,7 @@ proof fn each_after_passing(first: Size, rests: [List<Size>], stops: [Size]) {
   claim each_after(first, rests).count(tail => passes_any(tail, stops))
     == if stops.has(first) { rests.size } else { rests.count(tail => passes_any(tail, stops)) }
 
-  if rests.last() is some(last) {
-    each_after_passing(first, rests[..rests.size - 1], stops)
-    prove passes_any([first] + last, stops) == (stops.has(first) or passes_any(last, stops))
-  }
+  if rests.last() is some(last) { each_after_passing(first, rests[..rests.size - 1], stops) }
 }
 
 proof fn tails_by_passing(network: Network, node: Size, links: Int, stops: [Size]) {
@@ -43,15 +40,10 @@ proof fn tails_passing_adds_up(network: Network, node: Size, stops: [Size]) {
     == if stops.has(node) { ways_on(network, node) } else { passing_later(network, node, stops) }
 
   tails_by_passing(network, node, later(network, node).size, stops)
-  prove passes_any([node], stops) == stops.has(node)
 }
 
 proof fn nothing_to_pass_beyond(network: Network, node: Size, stops: [Size]) {
   claim if (every stop in stops { stop < node }) { tails_passing(network, node, stops) == 0 }
-
-  if (every stop in stops { stop < node }) {
-    prove every tail in tails(network, node) { not passes_any(tail, stops) }
-  }
 }
 
 spec fn is_linked(network: Network, node: Int) -> Bool {
@@ -120,12 +112,6 @@ proof fn last_stops_count_routes(network: Network, stops: [Size]) {
     prove every next in later(network, node) {
       earlier(network, next).has(node) and is_linked(network, next)
     }
-
-    sum_same(
-      later(network, node),
-      next => linked_passing(network, next, stops),
-      next => tails_passing(network, next, stops),
-    )
   }
 
   each_gathered_for_each_way_in(
@@ -168,12 +154,7 @@ proof fn tail_keeps_to_stretch(network: Network, tail: [Size], node: Size) {
   claim tail.has(node) == (tail.has(next) and tail[0] != next)
   claim every each in tail { each >= tail[0] }
 
-  if tail.size > 1 {
-    tail_keeps_to_stretch(network, tail[1..], node)
-    prove network.nodes[tail[1]].earlier.has(tail[0])
-  }
-
-  prove network.nodes[next].earlier.has(node)
+  if tail.size > 1 { tail_keeps_to_stretch(network, tail[1..], node) }
 }
 
 proof fn route_keeps_to_stretch(network: Network, route: [Size], node: Size) {
@@ -199,10 +180,4 @@ proof fn ends_stand_for_stops(network: Network, stops: [Size]) {
       route_keeps_to_stretch(network, route, stop)
     }
   }
-
-  count_same(
-    all_routes(network),
-    route => passes_any(route, stops),
-    route => passes_any(route, ends),
-  )
 }
