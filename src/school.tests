@@ -1,0 +1,39 @@
+import random
+import ./field
+import ./model { Model }
+
+const paper_count = 16
+
+// Each paper cites up to two of the four before it, so that chains are long and people have several
+// papers on them. Paper n is from year n.
+fn long_field(seed: u64) -> field.Field {
+  var rng = random.new(seed), papers = "id,year,authors\n", citations = "citing,cited\n1,0\n"
+  for paper in 0..paper_count {
+    papers.add("{paper},{paper},N{rng.below(6)} & N{rng.below(6)}\n")
+    for _ in 0..min(rng.below(4), 2) {
+      citations.add("{paper},{max(paper - 1 - rng.below(4), 0)}\n")
+    }
+  }
+
+  var supplied = field.read_papers(papers)
+  supplied.read_citations(citations)
+  supplied
+}
+
+test "candidates come in the order of their true weights, whatever their estimates" (seed: u64) {
+  found = Survey.of(long_field(seed), none, survey.Settings { branches: 2, prominent: 20 })
+  listed = Model.of(found.routes.network)
+  var schools = all(found, Roster.of(found.field), 0)
+  for edit each in schools {
+    expected = each.candidates()
+      .map(one => (-listed.through_any(one.stops), -one.last_year, one.person))
+      .sorted()
+    for (negated_weight, _, person) in expected {
+      taken = each.take_heaviest(found.routes, Set()) else panic("a candidate is left")
+      expect taken.person == person
+      expect "{taken.weight}" == "{-negated_weight}"
+    }
+
+    expect each.take_heaviest(found.routes, Set()) is none
+  }
+}
