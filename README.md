@@ -2,7 +2,8 @@
 
 Gives an editor a quick picture of how a specialty developed. It finds the chain of papers that
 carries the most citation routes, draws it as a straight line with side schools leaving and
-rejoining it by year, and marks the prominent papers that a new manuscript doesn't cite.
+rejoining it by year, and marks the prominent papers that a new manuscript doesn't cite. It can
+also suggest reviewers from each school.
 
     stet build
     tmp/main example/papers.csv example/citations.csv \
@@ -21,6 +22,9 @@ count. The papers in example/ are invented.
 | `--counts PATH` | Saves every citation's count as CSV. In a spreadsheet, import its columns as text, or long counts will be rounded |
 | `--branches N` | How many side branches to show (5) |
 | `--prominent PERCENT` | The share of routes that makes a paper prominent (20) |
+| `--reviewers N` | Suggests up to N reviewers at the end of the report. It needs `--authors` |
+| `--authors PATH` | The manuscript's authors, with one or more on each line, which may be in CSV quotes. It needs `--reviewers` |
+| `--active-since YEAR` | Suggests only people with a paper from this year on (the papers' greatest year minus 9). It needs both of those |
 
 It exits with 1 for a mistake in the data, 2 for a wrong option or an unreadable file, and 3 if it
 couldn't write its output.
@@ -41,6 +45,34 @@ couldn't write its output.
 - A citation of a paper from a **later year** counts like any other. Since a mistaken one can merge
   decades into one group, the report names the ten with the widest gaps in years.
 
+## How it suggests reviewers
+- Authors are split at `;`, `&` and ` and `. A final "et al." is dropped, and then spaces and commas
+  at a name's ends. A name with three or more commas is a mistake.
+- A **person** is a surname, up to the first comma, and the first letter after that comma, if any.
+  They're matched as ids are, so "Park, J." and "PARK, Jae" are one person, and "Park" is another.
+  A person is spelled as on their last paper. "Last" goes by year and then by id, as ties do.
+- The **schools** are the main chain and the branches shown, and a paper belongs to the first that
+  shows it. A school's **candidates** are its papers' authors who have any paper from YEAR on.
+- A person has a **conflict** if they're an author of the manuscript, or share any paper with one.
+  The report lists the candidates who do, and the authors who are on no paper.
+- A candidate's **weight** is the number of routes through at least one of their papers in that
+  school. The report gives it as a share of all routes.
+- The schools take turns. Each names its heaviest candidate who has no conflict, isn't named yet,
+  and shares no paper with anyone named. Ties go to the later year of the last paper, and then by
+  surname and letter (none first).
+
+Names are all that it knows of people, so check each suggestion yourself:
+- **Namesakes are one person.** "Park, Jae" and "Park, Jin" share their weight and their conflicts.
+- **One person written in two ways is two,** so a conflict can be missed, and an author can even be
+  suggested. "Park", "Park, J." and "J. Park" all differ, as do "Novák" and "Novak", and so does a
+  changed surname. Write the manuscript's authors in each way that your papers do, and look at
+  "Authors that aren't among the papers".
+- **Authors hidden by "et al." are unknown.** They're never suggested for that paper, and it gives
+  them no conflict. Nor does a paper that isn't in your file.
+- **A comma doesn't separate people.** "Park, Lee" is one person, with the letter L. "et al." and
+  "and" count only as written here, so "ET AL.", "et al" and "AND" stay part of a name, while "Food
+  and Water Council" is two people.
+
 ## What's proved, and what's tested
 Proved for every field, given what was read from the files and which papers form each group. A group
 counts as one paper here. These cover any run that gets to its answer, but not that every run does.
@@ -57,6 +89,11 @@ counts as one paper here. These cover any run that gets to its answer, but not t
 - The list of citations to be named has just those of a later paper, each once, widest first and
   with ties in the stated order. One is left out only if the list is full of those that come before
   it. The number of them in all is right. In this list, a paper of a group counts by itself.
+- Nobody suggested is an author of the manuscript or shares a paper with one. No two suggested share
+  a paper, nobody is suggested twice, and there are at most N. That's given the people that were
+  read from each list of authors. In these rules too, a paper of a group counts by itself.
+- The count of the routes through at least one of several papers is exact, and has each route once.
+  That a reviewer's weight is this count, for the right papers, is only tested.
 - In the plan that the picture is drawn from, every line is a citation, and every prominent paper
   has a place. A label is marked just when it stands for an omitted paper.
 - Just before each file is saved, the system has said that it's a different file from each input,
@@ -72,6 +109,10 @@ Only tested, mostly on generated fields against a slow model:
   tie is settled.
 - That papers share a group only if they cite each other in a circle.
 - That the side branches are the strongest.
+- Splitting authors into names, and telling which names are one person.
+- Who the candidates are, their weights, that each school names its heaviest in turn until there are
+  N or no more, and that the order of the rows doesn't matter. Also the lists of conflicts and of
+  authors on no paper, and, on examples, how the report words all this.
 - That the report, the CSV and the SVG say what was worked out: counts, shares, hover text, each
   line's numbering, the lines and the marks. Also that the report names ten citations of later
   papers at most, with their ids, years and group, and counts the rest.
@@ -83,3 +124,7 @@ Only tested, mostly on generated fields against a slow model:
 - That the system recognizes a file by its other names, such as symbolic and hard links.
 
 A field of 200,000 papers and 4 million citations took about 6 seconds and 330 MB.
+
+Ten reviewers from 100,000 papers and a million citations took 2 to 8 seconds in all. It can take a
+minute if the main chain itself has tens of thousands of papers, forks at nearly every one, and has
+thousands of people with several papers on it.
