@@ -1,5 +1,11 @@
 # Notes
 
+## Open question
+Should the shortlist be able to override a conflict? Its ticket says that its people are suggested
+first, and doesn't mention rules 10 and 11, so those still hold. Someone on the shortlist is left
+out if they're an author, share a paper with one, or share a paper with someone already suggested
+from it. The report says who, and why. A covering letter may well propose the authors' own coauthor.
+
 ## Rules that must always hold
 1. A citation's count is exactly the number of routes that use it, however large that is.
 2. No route has a greater total than the main chain, and a tie goes by the stated order, never by
@@ -10,13 +16,15 @@
    whether its reference is quoted or not.
 6. The main chain is straight, each paper is in its year's row (a group in its earliest), and no
    paper covers another.
-7. My input files, the list of authors among them, are never overwritten.
+7. My input files, the list of authors and the shortlist among them, are never overwritten.
 8. The citations that the report names are exactly those of a later paper, up to the ten widest,
    whatever the order of my rows.
 9. No citation is dropped or turned around because of its years.
-10. Nobody suggested is an author of the manuscript or shares a paper with one.
-11. No two suggested share a paper, and nobody is suggested twice.
-12. The suggestions never depend on the order of my rows.
+10. Nobody suggested is an author of the manuscript or shares a paper with one, even if they're on
+    my shortlist.
+11. No two suggested share a paper, and nobody is suggested twice, even from my shortlist.
+12. The suggestions never depend on the order of the rows of my papers and citations.
+13. There are never more than N suggestions, and those from my shortlist come before the others.
 
 ## Other rules
 - Earliest and latest go by citations, not by calendar year. Prominent and strongest mean what
@@ -57,20 +65,30 @@
 - If `--svg` and `--counts` give the same name, or two names of one file that exists, the run is
   refused before anything is saved or printed. With two different names of a file that doesn't exist
   yet, the picture is saved and the counts are refused.
-- `--reviewers` and `--authors` each need the other, and `--active-since` needs both. A run that
-  lacks one exits with 2, and names what's missing.
+- `--reviewers` and `--authors` each need the other, and `--active-since` and `--shortlist` need
+  both. A run that lacks one exits with 2, and names an option that's missing.
 - Only with `--reviewers`, a name with three or more commas is refused with its file and line, on any
-  paper or in the authors file, and so is an authors file with no names. Commas that are dropped from
-  a name's ends don't count.
+  paper, in the authors file or anywhere in the shortlist, and so is an authors file with no names.
+  Commas that are dropped from a name's ends don't count. A shortlist with no names changes nothing.
 - In names, any run of spaces or line breaks is one space, also around "and". Spaces and commas after
   "et al." don't stop it from being final. A name with nothing visible is empty.
 - A name's letter is the first letter of any alphabet after its comma, with its accent. Other
   characters before it are passed over.
-- Any kind of line break ends a line of the authors file, even inside quotes.
+- Any kind of line break ends a line of the authors file or the shortlist, even inside quotes.
 - A person who is twice on one paper counts once, and has the first of those spellings.
 - A reviewer's line gives their school, their weight as a share of all routes, their last paper in
   that school, and how many of all their papers are listed as prominent and not cited, if any are.
   "no more to suggest" follows if there are fewer than N, even if there's nobody.
+- The shortlist's people are suggested in its order, once each, until there are N, and the rest of it
+  isn't used. They needn't be in a school, active or on a paper. The schools then take turns from
+  the main chain on, and treat them as already named.
+- The line of someone from the shortlist says "shortlist", and gives their last paper anywhere and
+  how many are not cited, as above. Someone "on no paper" keeps their first spelling in the shortlist.
+- Someone who is left out of the shortlist's suggestions takes none of the N places, and keeps
+  nobody else out.
 - Each candidate with a conflict is listed once, by surname and letter, as an author or with their
-  last paper shared with one. Each author who is on no paper is listed once, in the file's order and
-  first spelling. Either list is left out if it's empty.
+  last paper shared with one. So is anyone on the shortlist who was left out before there were N. If
+  that's only for sharing a paper with someone suggested from it, the line gives their last such
+  paper, and that person.
+- Each author who is on no paper is listed once, in the file's order and first spelling. This list,
+  and that of conflicts, is left out if it's empty.
