@@ -5,7 +5,8 @@ import ./branches
 import ./field { Citation }
 import ./main_chain { Chain }
 import ./manuscript { Manuscript }
-import ./reviewers { Suggestions }
+import ./reviewers { Reviewer, Suggestions }
+import ./roster { Roster }
 import ./survey { Survey }
 import ./wording
 
@@ -117,17 +118,36 @@ fn reviewers_section(survey: Survey, suggested: Suggestions) -> Text {
   omitted = Set.of(survey.omissions())
   var text = line("Suggested reviewers, active since {suggested.active_since}")
   for reviewer in suggested.reviewers {
-    candidate = reviewer.candidate
-    career = suggested.roster.career(candidate.person)
-    school = if reviewer.branch is some(at) { "Branch {branches.letter(at)}" } else { "main chain" }
-    share = wording.percent(candidate.weight, survey.route_count)
-    missed = career.papers.count(paper => omitted.has(paper))
-    note = if missed > 0 { ", {missed.with_commas()} not cited" } else { "" }
-    text.add(line("  {career.spelling}: {school}, {share}, {dated(survey, candidate.paper)}{note}"))
+    text.add(line("  {describe_reviewer(survey, suggested.roster, reviewer, omitted)}"))
   }
 
   if suggested.is_short { text.add(line("  no more to suggest")) }
   text
+}
+
+fn describe_reviewer(
+  survey: Survey,
+  roster: Roster,
+  reviewer: Reviewer,
+  omitted: Set<Size>,
+) -> Text {
+  if reviewer is :shortlisted(name) and not roster.careers.has(name.person) {
+    return "{name.spelling}: shortlist, on no paper"
+  }
+
+  career = roster.career(reviewer.person())
+  source = match reviewer {
+    :shortlisted(_) => "shortlist, {dated(survey, career.last_paper())}"
+    :of_school(candidate, branch) => {
+      school = if branch is some(at) { "Branch {branches.letter(at)}" } else { "main chain" }
+      share = wording.percent(candidate.weight, survey.route_count)
+      "{school}, {share}, {dated(survey, candidate.paper)}"
+    }
+  }
+
+  missed = career.papers.count(paper => omitted.has(paper))
+  note = if missed > 0 { ", {missed.with_commas()} not cited" } else { "" }
+  "{career.spelling}: {source}{note}"
 }
 
 fn conflicts_section(survey: Survey, suggested: Suggestions) -> Text {

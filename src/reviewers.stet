@@ -1,4 +1,5 @@
-// Suggests reviewers from each school in turn, leaving out anyone with a conflict.
+// Suggests reviewers from the editor's shortlist, and then from each school in turn, leaving out
+// anyone with a conflict.
 import ./names { Name, Person }
 import ./roster { Roster, share_a_paper }
 import ./routes { Routes }
@@ -9,9 +10,22 @@ import ./survey { Survey }
 const active_years = 9
 
 pub type Count = Int where it >= 1
-pub data Request { count: Count, authors: List<Name>, active_since: Int? }
 
-pub data Reviewer { candidate: Candidate, branch: Size? }
+pub data Request {
+  count: Count,
+  authors: List<Name>,
+  active_since: Int?,
+  shortlist: List<Name> = [],
+}
+
+pub type Reviewer = shortlisted(Name) | of_school(candidate: Candidate, branch: Size?)
+
+pub fn Reviewer.person(self) -> read Person {
+  match self {
+    :shortlisted(name) => name.person
+    :of_school(candidate, _) => candidate.person
+  }
+}
 
 // `shared` is the last paper shared with an author, or none for an author.
 pub data Conflict { person: Person, shared: Size? }
@@ -31,9 +45,7 @@ spec fn are_apart(roster: Roster, a: Person, b: Person) -> Bool {
 
 spec fn are_all_apart(roster: Roster, named: [Reviewer]) -> Bool {
   every j in 0..named.size {
-    every i in 0..j {
-      are_apart(roster, named[i].candidate.person, named[j].candidate.person)
-    }
+    every i in 0..j { are_apart(roster, named[i].person(), named[j].person()) }
   }
 }
 
@@ -42,9 +54,7 @@ pub fn suggest(survey: Survey, request: Request) -> Suggestions {
 
   // Nobody suggested is an author of the manuscript or shares a paper with one.
   claim every reviewer in result.reviewers {
-    every author in request.authors {
-      are_apart(result.roster, reviewer.candidate.person, author.person)
-    }
+    every author in request.authors { are_apart(result.roster, reviewer.person(), author.person) }
   }
 
   // No two suggested share a paper, and nobody is suggested twice.
@@ -63,10 +73,31 @@ pub fn suggest(survey: Survey, request: Request) -> Suggestions {
   authors = Set.of(request.authors.map(name => name.person))
   shared = roster.last_shared(authors)
   conflicts = conflicts_among(schools, authors, shared)
-  reviewers = take_turns(schools, survey.routes, roster, Set.of(shared.keys()), request.count)
+  var barred = authors.union(Set.of(shared.keys()))
+  shortlisted = take_shortlist(request.shortlist, roster, edit barred, request.count)
+  reviewers = shortlisted.map(name => Reviewer.shortlisted(name))
+    + take_turns(schools, survey.routes, roster, barred, request.count - shortlisted.size)
   is_short = reviewers.size < request.count
   outside = on_no_paper(request.authors, roster)
   Suggestions { roster, active_since, reviewers, is_short, conflicts, outside }
+}
+
+// Being on the shortlist lifts no bar, and each person taken from it bars their coauthors.
+fn take_shortlist(
+  shortlist: [Name],
+  roster: Roster,
+  edit barred: Set<Person>,
+  count: Count,
+) -> List<Name> {
+  var named = List<Name>()
+  for name in shortlist {
+    if named.size == count { break }
+    if barred.has(name.person) { continue }
+    barred.add_all(roster.coauthors(name.person))
+    named.push(name)
+  }
+
+  named
 }
 
 fn take_turns(
@@ -74,11 +105,12 @@ fn take_turns(
   routes: Routes,
   roster: Roster,
   take barred: Set<Person>,
-  count: Count,
+  count: Int,
 ) -> List<Reviewer> {
+  require count >= 0
   claim result.size <= count, are_all_apart(roster, result)
   claim every reviewer in result {
-    person = reviewer.candidate.person
+    person = reviewer.person()
     share_a_paper(roster, person, person) and not (old barred).has(person)
   }
 
@@ -87,7 +119,7 @@ fn take_turns(
   while named.size < count {
     invariant every person in old barred { barred.has(person) }
     invariant every reviewer in named {
-      person = reviewer.candidate.person
+      person = reviewer.person()
       share_a_paper(roster, person, person)
         and not (old barred).has(person)
         and every other: Person {
@@ -100,7 +132,7 @@ fn take_turns(
     // Nobody stops being barred, so a school with nobody to name needs no more turns.
     candidate = current.take_heaviest(routes, barred) else continue
     barred.add_all(roster.coauthors(candidate.person))
-    named.push(Reviewer { candidate, branch: current.branch })
+    named.push(:of_school(candidate, current.branch))
     turns.push_back(current)
   }
 

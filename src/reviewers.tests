@@ -22,6 +22,7 @@ data Case {
   sample: Sample,
   bylines: [(Writer, Writer?); paper_count],  // By the number in the paper's id.
   authors: (Writer?, Writer?),
+  shortlist: [Writer?; 4],
   count: Wanted,
   since: Since?,
   branches: BranchCount,
@@ -33,6 +34,11 @@ fn Case.byline(self, number: Int) -> List<Writer> {
 }
 
 fn Case.submitters(self) -> List<Writer> { [@authors.0, @authors.1].filter_map(each => each) }
+
+fn Case.proposed(self) -> List<Writer> { @shortlist.filter_map(each => each) }
+
+// A shortlist leaves the schools little to choose from, so each case is tried without it too.
+fn Case.without_shortlist(self) -> Case { Case { ..self, shortlist: [none; 4] } }
 
 fn Writer.spelled_on(self, number: Int) -> Str {
   if number % 2 == 0 { @plain } else { @loud }
@@ -57,7 +63,8 @@ fn Case.survey(self, seed: u64) -> Survey? {
 
 fn Case.request(self) -> Request {
   authors = names.split(@submitters().map(writer => "{writer.loud}").join(";"))
-  Request { count: @count, authors, active_since: @since.map(year => Int(year)) }
+  shortlist = names.split(@proposed().map(writer => "{writer.plain}").join(";"))
+  Request { count: @count, authors, active_since: @since.map(year => Int(year)), shortlist }
 }
 
 // The rest is a slow model of the rules. It knows papers by the numbers in their ids.
@@ -93,10 +100,22 @@ fn Case.school_papers(self, found: Survey, turn: Int, writer: Writer) -> List<In
     .filter(number => shown.find_where(nodes => nodes.has(node_of(found, number))) == turn)
 }
 
-// Each reviewer, with their school's place in the report, their weight and their last paper there.
+// Those who are suggested from the shortlist.
+fn Case.slow_shortlist(self) -> List<Writer> {
+  var named = List<Writer>()
+  for writer in @proposed() {
+    avoided = @submitters() + named
+    if not avoided.has(writer) and @last_shared(writer, avoided) is none { named.push(writer) }
+  }
+
+  named.first_items(@count)
+}
+
+// Each other reviewer, with their school's place in the report, their weight and their last paper
+// there.
 fn Case.slow_choice(self, found: Survey) -> List<(Writer, Int, Int, Int)> {
   listed = Model.of(found.routes.network)
-  var avoided = @submitters(), named = List<(Writer, Int, Int, Int)>()
+  var avoided = @submitters() + @slow_shortlist(), named = List<(Writer, Int, Int, Int)>()
   for _ in Writer.all {
     for turn in 0..=found.branches.size {
       var free = List<(Writer, Int, Int, Int)>()
@@ -113,20 +132,27 @@ fn Case.slow_choice(self, found: Survey) -> List<(Writer, Int, Int, Int)> {
     }
   }
 
-  named.first_items(@count)
+  named.first_items(@count - @slow_shortlist().size)
 }
 
 test "the reviewers are those of a slow model, whatever the order of the rows" (
-  case: Case,
+  drawn: Case,
   seed: u64,
 ) {
+  case = each(drawn, drawn.without_shortlist())
   found = case.survey(seed) else return
   suggested = suggest(found, case.request())
   expected = case.slow_choice(found)
-  expect suggested.reviewers.size == expected.size
-  expect suggested.is_short == (expected.size < case.count)
+  first = case.slow_shortlist()
+  expect suggested.reviewers.size == first.size + expected.size
+  expect suggested.is_short == (first.size + expected.size < case.count)
+  for at, writer in first {
+    expect suggested.reviewers[at] is :shortlisted(name) and name.person == writer.person()
+  }
+
   for at, (writer, turn, weight, last) in expected {
-    Reviewer { candidate, branch } = suggested.reviewers[at]
+    :of_school(candidate, branch) =
+      suggested.reviewers[first.size + at] else panic("the rest are from the schools")
     expect candidate.person == writer.person()
     expect (branch else -1) == turn - 1
     expect "{candidate.weight}" == "{weight}"

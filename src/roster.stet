@@ -81,16 +81,18 @@ pub fn Roster.career(self, person: Person) -> read Career {
   @careers.get(person) else panic("the person is on a paper")
 }
 
-// Everyone who is on a paper with this person, and the person too.
+// Everyone who is on a paper with this person, and the person too, even if they're on no paper.
 pub fn Roster.coauthors(self, person: Person) -> Set<Person> {
-  claim result.has(person)
-  claim every other: Person { result.has(other) == share_a_paper(self, person, other) }
+  claim every other: Person {
+    result.has(other) == (other == person or share_a_paper(self, person, other))
+  }
 
-  var found = Set<Person>()
-  papers = @career(person).papers
+  var found = Set.of([person])
+  career = @careers.get(person) else return found
+  papers = career.papers
   for at, paper in papers {
     invariant every other: Person {
-      found.has(other) == any i in 0..at { is_on(@bylines, other, papers[i]) }
+      found.has(other) == (other == person or any i in 0..at { is_on(@bylines, other, papers[i]) })
     }
 
     found.extend(@bylines[paper])

@@ -23,6 +23,10 @@ test "a person's coauthors are those on any of their papers, and not theirs in t
     == Set.of(people("Park, J.; Lee; Ng; Park"))
 }
 
+test "someone who is on no paper has no coauthor but themselves" {
+  expect sample_roster().coauthors(people("Young")[0]) == Set.of(people("Young"))
+}
+
 test "each coauthor of an author has the last paper that they share with one" {
   shared = sample_roster().last_shared(Set.of(people("Lee; Wu; Young")))
   expect people("Lee; Park, J.; Ng; Wu; Park; Young").map(person => shared.get(person) else -1)
