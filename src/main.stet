@@ -5,7 +5,7 @@ import system
 import ./counts
 import ./field { Field }
 import ./manuscript
-import ./names
+import ./names { Name }
 import ./picture
 import ./report
 import ./reviewers { Request }
@@ -28,11 +28,13 @@ data Options {
   prominent: survey.Percent = 20,  // the share of routes that makes a paper prominent
   reviewers: reviewers.Count?,  // suggest up to this many reviewers
   authors: cli.File?,  // the manuscript's authors, for --reviewers
+  shortlist: cli.File?,  // the people to suggest first, for --reviewers
   // suggest only people with a paper from this year on (the last ten years by default)
   active_since: Int?,
 }
   where active_since is none or reviewers is not none or authors is not none,
     "--active-since needs --reviewers and --authors",
+    shortlist is none or reviewers is not none, "--shortlist needs --reviewers",
     reviewers is none or authors is not none, "--reviewers needs --authors",
     authors is none or reviewers is not none, "--authors needs --reviewers"
 
@@ -75,12 +77,17 @@ fn read_and_survey(options: Options) -> Survey {
   }
 }
 
+fn read_names(file: cli.File) -> List<Name> {
+  text = read_text(file)
+  manuscript.read_authors(text) catch e { fail mistake_in(file, e) }
+}
+
 fn read_request(options: Options) -> Request? {
   (some(count), some(file)) = (options.reviewers, options.authors) else return none
-  text = read_text(file)
-  authors = manuscript.read_authors(text) catch e { fail mistake_in(file, e) }
+  authors = read_names(file)
   if authors.is_empty() { fail Failure.mistake("{file.text()}: there are no names") }
-  Request { count, authors, active_since: options.active_since }
+  shortlist = if options.shortlist is some(listed) { read_names(listed) } else { [] }
+  Request { count, authors, active_since: options.active_since, shortlist }
 }
 
 // One name is one file even if it doesn't exist yet.
@@ -97,7 +104,13 @@ fn refuse_to_overwrite(output: cli.File?, other: cli.File?) {
 }
 
 fn check_output(output: cli.File?, options: Options) {
-  inputs: List<cli.File?> = [options.papers, options.citations, options.references, options.authors]
+  inputs: List<cli.File?> = [
+    options.papers,
+    options.citations,
+    options.references,
+    options.authors,
+    options.shortlist,
+  ]
   for input in inputs { refuse_to_overwrite(output, input) }
 }
 
@@ -120,8 +133,11 @@ fn save(file: cli.File, text: Str, options: Options) {
       and (if options.references is some(references) {
         io.is_same_file(file.path(), references.path()) returned false
       })
-      and if options.authors is some(authors) {
+      and (if options.authors is some(authors) {
         io.is_same_file(file.path(), authors.path()) returned false
+      })
+      and if options.shortlist is some(shortlist) {
+        io.is_same_file(file.path(), shortlist.path()) returned false
       }
   }
 
@@ -139,8 +155,11 @@ fn run(options: Options) {
       and (if options.references is some(references) {
         io.is_same_file(file.path(), references.path()) returned false
       })
-      and if options.authors is some(authors) {
+      and (if options.authors is some(authors) {
         io.is_same_file(file.path(), authors.path()) returned false
+      })
+      and if options.shortlist is some(shortlist) {
+        io.is_same_file(file.path(), shortlist.path()) returned false
       }
   }
 

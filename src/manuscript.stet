@@ -29,7 +29,8 @@ pub fn read_references(text: Str, supplied: Field) -> Manuscript {
   Manuscript { cited, outside }
 }
 
-// Reads the names on each line. A line that's one quoted CSV cell stands for what it holds.
+// Reads the names on each line of the authors file, or of the shortlist. A line that's one quoted
+// CSV cell stands for what it holds.
 pub fn read_authors(text: Str) -> List<Name> {
   var authors = List<Name>()
   for at, line in unicode.split_where(

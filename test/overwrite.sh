@@ -7,10 +7,14 @@ printf 'id,year\na,1990\nb,1991\n' > kept/papers
 printf 'citing,cited\nb,a\n' > kept/citations
 printf 'a\n' > kept/references
 printf 'Young\n' > kept/authors
+printf 'Zhou\n' > kept/shortlist
 cp kept/* .
 ln -s . here
 
-run() { "$PROGRAM" papers citations --references references --authors authors --reviewers 1 "$@"; }
+run() {
+  "$PROGRAM" papers citations --references references --authors authors --reviewers 1 \
+    --shortlist shortlist "$@"
+}
 
 expect_refusal() {
   code=0
@@ -20,7 +24,7 @@ expect_refusal() {
   cmp "$input" "kept/$input" >&2
 }
 
-for input in papers citations references authors; do
+for input in papers citations references authors shortlist; do
   ln -sf "$input" symbolic
   ln -sf symbolic twice
   ln -f "$input" hard
