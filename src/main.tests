@@ -844,6 +844,59 @@ test "once there are enough reviewers, the rest of the shortlist isn't used" wit
   })
 }
 
+test "the shortlist overrides no conflict, and those left out take no place" with scenarios {
+  with_tool(() => {
+    write_small_field("shaw, b.\nMoss, Ann\nYOUNG, Tom\nLee, S.\nPark, J.\nYoung, T.\nLee, S.\n")
+    write_file("authors", "Shaw, B.\nYoung, T.\n")
+    ending = """
+      Suggested reviewers, active since 2021
+        Lee, S.: shortlist, lee20 (2020)
+        Egan, C.: main chain, 100%, egan22 (2022)
+
+      Left out for a conflict
+        Moss, A.: wrote moss15 (2015) with an author
+        Park, Jae: wrote park10 (2010) with Lee, S., who is suggested
+        Shaw, B.: an author
+        YOUNG, Tom: an author
+
+      Authors that aren't among the papers
+        Young, T.
+
+      """
+    expect suggestions("--reviewers 2 --active-since 2021 --shortlist short") == ending
+
+    // With one place, the shortlist isn't used as far as Park.
+    expect suggestions("--reviewers 1 --active-since 2021 --shortlist short")
+      == ending
+        .replace("  Egan, C.: main chain, 100%, egan22 (2022)\n", "")
+        .replace("  Park, Jae: wrote park10 (2010) with Lee, S., who is suggested\n", "")
+  })
+}
+
+test "someone who is left out of the shortlist keeps nobody else out" with scenarios {
+  with_tool(() => {
+    write_file(
+      "papers",
+      "id,year,authors\na,1990,Abe & Bell\nb,1992,Bell & Cruz\nc,1993,\nd,1995,\n",
+    )
+    write_file("authors", "Young\n")
+    write_file("short", "Abe; Bell; Cruz\n")
+    ending = """
+      Suggested reviewers, active since 1986
+        Abe: shortlist, a (1990)
+        Cruz: shortlist, b (1992)
+
+      Left out for a conflict
+        Bell: wrote b (1992) with Cruz, who is suggested
+
+      Authors that aren't among the papers
+        Young
+
+      """
+    expect suggestions("--reviewers 2 --shortlist short") == ending
+  })
+}
+
 test "a shortlist with no names changes nothing" with scenarios {
   shortlist = each("", "\n ; \n")
   with_tool(() => {

@@ -153,13 +153,16 @@ fn describe_reviewer(
 fn conflicts_section(survey: Survey, suggested: Suggestions) -> Text {
   var text = line("Left out for a conflict")
   for conflict in suggested.conflicts {
-    reason = if conflict.shared is some(paper) {
-      "wrote {dated(survey, paper)} with an author"
-    } else {
-      "an author"
+    reason = match conflict.reason {
+      :is_author => "an author"
+      :wrote_with_author(paper) => "wrote {dated(survey, paper)} with an author"
+      :wrote_with_shortlisted(paper, reviewer) => {
+        spelling = suggested.roster.career(reviewer).spelling
+        "wrote {dated(survey, paper)} with {spelling}, who is suggested"
+      }
     }
 
-    text.add(line("  {suggested.roster.career(conflict.person).spelling}: {reason}"))
+    text.add(line("  {conflict.name.spelling}: {reason}"))
   }
 
   text

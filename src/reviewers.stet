@@ -27,15 +27,23 @@ pub fn Reviewer.person(self) -> read Person {
   }
 }
 
-// `shared` is the last paper shared with an author, or none for an author.
-pub data Conflict { person: Person, shared: Size? }
+// Why someone is left out. Each paper is the last of its kind.
+pub type Reason =
+  | is_author
+  | wrote_with_author(paper: Size)
+  | wrote_with_shortlisted(paper: Size, reviewer: Person)
+
+pub data Conflict { name: Name, reason: Reason }
+
+// What became of the people on the shortlist, until there were enough.
+data Sifted { named: List<Name>, passed_over: List<Name> }
 
 pub data Suggestions {
   roster: Roster,
   active_since: i128,         // A year may be any Int, so the default may not fit in one.
   reviewers: List<Reviewer>,  // In the order named.
   is_short: Bool,             // Whether there are fewer than were asked for.
-  conflicts: List<Conflict>,  // Among the candidates, by person.
+  conflicts: List<Conflict>,  // Among the candidates and the shortlist, by person.
   outside: List<Name>,        // The authors who are on no paper, which may be typing mistakes.
 }
 
@@ -72,11 +80,11 @@ pub fn suggest(survey: Survey, request: Request) -> Suggestions {
   schools = school.all(survey, roster, active_since)
   authors = Set.of(request.authors.map(name => name.person))
   shared = roster.last_shared(authors)
-  conflicts = conflicts_among(schools, authors, shared)
   var barred = authors.union(Set.of(shared.keys()))
-  shortlisted = take_shortlist(request.shortlist, roster, edit barred, request.count)
-  reviewers = shortlisted.map(name => Reviewer.shortlisted(name))
-    + take_turns(schools, survey.routes, roster, barred, request.count - shortlisted.size)
+  sifted = take_shortlist(request.shortlist, roster, edit barred, request.count)
+  conflicts = conflicts_among(schools, sifted, roster, authors, shared)
+  reviewers = sifted.named.map(name => Reviewer.shortlisted(name))
+    + take_turns(schools, survey.routes, roster, barred, request.count - sifted.named.size)
   is_short = reviewers.size < request.count
   outside = on_no_paper(request.authors, roster)
   Suggestions { roster, active_since, reviewers, is_short, conflicts, outside }
@@ -88,16 +96,20 @@ fn take_shortlist(
   roster: Roster,
   edit barred: Set<Person>,
   count: Count,
-) -> List<Name> {
-  var named = List<Name>()
+) -> Sifted {
+  var named = List<Name>(), passed_over = List<Name>(), seen = Set<Person>()
   for name in shortlist {
     if named.size == count { break }
-    if barred.has(name.person) { continue }
-    barred.add_all(roster.coauthors(name.person))
-    named.push(name)
+    is_new = seen.add(name.person)
+    if not barred.has(name.person) {
+      barred.add_all(roster.coauthors(name.person))
+      named.push(name)
+    } else if is_new {
+      passed_over.push(name)
+    }
   }
 
-  named
+  Sifted { named, passed_over }
 }
 
 fn take_turns(
@@ -141,6 +153,8 @@ fn take_turns(
 
 fn conflicts_among(
   schools: [School],
+  sifted: Sifted,
+  roster: Roster,
   authors: Set<Person>,
   shared: Map<Person, Size>,
 ) -> List<Conflict> {
@@ -148,14 +162,36 @@ fn conflicts_among(
   for each in schools {
     for candidate in each.candidates() {
       person = candidate.person
-      paper = shared.get(person) else continue
-      conflicts.push(Conflict { person, shared: if authors.has(person) { none } else { paper } })
+      reason = tie_to_authors(person, authors, shared) else continue
+      name = Name { person, spelling: roster.career(person).spelling }
+      conflicts.push(Conflict { name, reason })
     }
   }
 
-  conflicts.sort_by(conflict => conflict.person)
+  named = Set.of(sifted.named.map(name => name.person))
+  for Name { person, spelling } in sifted.passed_over {
+    reason = tie_to_authors(person, authors, shared) else tie_to_shortlisted(person, named, roster)
+    name = Name { person, spelling: roster.careers.get(person)?.spelling else spelling }
+    conflicts.push(Conflict { name, reason })
+  }
+
+  conflicts.sort_by(conflict => conflict.name.person)
   conflicts.dedup()
   conflicts
+}
+
+fn tie_to_authors(person: Person, authors: Set<Person>, shared: Map<Person, Size>) -> Reason? {
+  if authors.has(person) { return :is_author }
+  :wrote_with_author(try shared.get(person))
+}
+
+fn tie_to_shortlisted(person: Person, named: Set<Person>, roster: Roster) -> Reason {
+  for paper in reverse roster.career(person).papers {
+    reviewer = roster.bylines[paper].first_where(other => named.has(other)) else continue
+    return :wrote_with_shortlisted(paper, reviewer)
+  }
+
+  panic("someone with no tie to the authors is only passed over as a reviewer's coauthor")
 }
 
 fn on_no_paper(authors: [Name], roster: Roster) -> List<Name> {

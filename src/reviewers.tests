@@ -111,6 +111,13 @@ fn Case.slow_shortlist(self) -> List<Writer> {
   named.first_items(@count)
 }
 
+// The shortlist, up to the person who takes the last place.
+fn Case.considered(self) -> List<Writer> {
+  listed = @proposed()
+  last = @slow_shortlist().get(@count - 1) else return listed
+  listed.first_items((listed.find(last) else panic("they're on the shortlist")) + 1)
+}
+
 // Each other reviewer, with their school's place in the report, their weight and their last paper
 // there.
 fn Case.slow_choice(self, found: Survey) -> List<(Writer, Int, Int, Int)> {
@@ -162,25 +169,34 @@ test "the reviewers are those of a slow model, whatever the order of the rows" (
   }
 }
 
-test "each candidate with a conflict is listed once, whatever the order of the rows" (
-  case: Case,
+test "each candidate with a conflict, and each person passed over on the shortlist, is listed once" (
+  drawn: Case,
   seed: u64,
 ) {
+  case = each(drawn, drawn.without_shortlist())
   found = case.survey(seed) else return
   authors = case.submitters()
-  var expected = List<Conflict>()
+  first = case.slow_shortlist()
+  var expected = List<(Person, Reason)>()
   for writer in Writer.all {
     papers =
       List.filled_by(found.branches.size + 1, turn => case.school_papers(found, turn, writer))
-    if papers.all(each => each.is_empty()) { continue }
+    is_passed_over = case.considered().has(writer) and not first.has(writer)
+    if papers.all(each => each.is_empty()) and not is_passed_over { continue }
     if authors.has(writer) {
-      expected.push(Conflict { person: writer.person(), shared: none })
+      expected.push((writer.person(), :is_author))
     } else if case.last_shared(writer, authors) is some(number) {
-      expected.push(Conflict { person: writer.person(), shared: position(found, number) })
+      expected.push((writer.person(), :wrote_with_author(position(found, number))))
+    } else if is_passed_over {
+      number = case.last_shared(writer, first) else panic("there's no other reason")
+      [other] = case.byline(number).filter(each => each != writer) else panic("it has two authors")
+      reason = Reason.wrote_with_shortlisted(position(found, number), other.person())
+      expected.push((writer.person(), reason))
     }
   }
 
-  expect suggest(found, case.request()).conflicts == expected
+  conflicts = suggest(found, case.request()).conflicts
+  expect conflicts.map(conflict => (copy conflict.name.person, copy conflict.reason)) == expected
 }
 
 test "the default year is exact, however early the papers are" {
