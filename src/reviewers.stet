@@ -57,6 +57,23 @@ spec fn are_all_apart(roster: Roster, named: [Reviewer]) -> Bool {
   }
 }
 
+// Who is suggested from the first `end` names of the shortlist.
+spec fn admitted(roster: Roster, request: Request, end: Int) -> [Name] {
+  if not 0 < end <= request.shortlist.size { return [] }
+  earlier = admitted(roster, request, end - 1)
+  name = request.shortlist[end - 1]
+  if earlier.size < request.count and is_free(roster, request.authors, earlier, name.person) {
+    earlier + [name]
+  } else {
+    earlier
+  }
+}
+
+spec fn is_free(roster: Roster, authors: [Name], named: [Name], person: Person) -> Bool {
+  (every author in authors { are_apart(roster, person, author.person) })
+    and every other in named { are_apart(roster, other.person, person) }
+}
+
 pub fn suggest(survey: Survey, request: Request) -> Suggestions {
   claim identical(result.roster, Roster.of(survey.field))
 
@@ -68,6 +85,17 @@ pub fn suggest(survey: Survey, request: Request) -> Suggestions {
   // No two suggested share a paper, and nobody is suggested twice.
   claim are_all_apart(result.roster, result.reviewers)
   claim result.reviewers.size <= request.count
+
+  // Everyone on the shortlist who can be is suggested, in its order and before anyone else.
+  spec first = admitted(Roster.of(survey.field), request, request.shortlist.size)
+  claim first.size <= result.reviewers.size
+  claim every at, reviewer in result.reviewers {
+    if at < first.size {
+      reviewer is :shortlisted(name) and name == first[at]
+    } else {
+      reviewer is :of_school(_, _)
+    }
+  }
 
   roster = Roster.of(survey.field)
   latest = survey.field.papers.last() else panic("a field with a route has papers")
@@ -81,7 +109,7 @@ pub fn suggest(survey: Survey, request: Request) -> Suggestions {
   authors = Set.of(request.authors.map(name => name.person))
   shared = roster.last_shared(authors)
   var barred = authors.union(Set.of(shared.keys()))
-  sifted = take_shortlist(request.shortlist, roster, edit barred, request.count)
+  sifted = take_shortlist(request, roster, edit barred)
   conflicts = conflicts_among(schools, sifted, roster, authors, shared)
   reviewers = sifted.named.map(name => Reviewer.shortlisted(name))
     + take_turns(schools, survey.routes, roster, barred, request.count - sifted.named.size)
@@ -91,15 +119,30 @@ pub fn suggest(survey: Survey, request: Request) -> Suggestions {
 }
 
 // Being on the shortlist lifts no bar, and each person taken from it bars their coauthors.
-fn take_shortlist(
-  shortlist: [Name],
-  roster: Roster,
-  edit barred: Set<Person>,
-  count: Count,
-) -> Sifted {
+fn take_shortlist(request: Request, roster: Roster, edit barred: Set<Person>) -> Sifted {
+  proved require every person: Person {
+    barred.has(person) == not is_free(roster, request.authors, [], person)
+  }
+
+  claim result.named == admitted(roster, request, request.shortlist.size)
+  claim result.named.size <= request.count
+  claim every at, name in result.named {
+    is_free(roster, request.authors, result.named[..at], name.person)
+  }
+
+  claim every person: Person {
+    barred.has(person) == not is_free(roster, request.authors, result.named, person)
+  }
+
   var named = List<Name>(), passed_over = List<Name>(), seen = Set<Person>()
-  for name in shortlist {
-    if named.size == count { break }
+  for at, name in request.shortlist {
+    invariant named == admitted(roster, request, at), named.size <= request.count
+    invariant every i, each in named { is_free(roster, request.authors, named[..i], each.person) }
+    invariant every person: Person {
+      barred.has(person) == not is_free(roster, request.authors, named, person)
+    }
+
+    if named.size == request.count { break }
     is_new = seen.add(name.person)
     if not barred.has(name.person) {
       barred.add_all(roster.coauthors(name.person))
@@ -123,7 +166,7 @@ fn take_turns(
   claim result.size <= count, are_all_apart(roster, result)
   claim every reviewer in result {
     person = reviewer.person()
-    share_a_paper(roster, person, person) and not (old barred).has(person)
+    reviewer is :of_school(_, _) and not (old barred).has(person)
   }
 
   var turns = Deque<School>(), named = List<Reviewer>()
@@ -132,11 +175,9 @@ fn take_turns(
     invariant every person in old barred { barred.has(person) }
     invariant every reviewer in named {
       person = reviewer.person()
-      share_a_paper(roster, person, person)
-        and not (old barred).has(person)
-        and every other: Person {
-          if share_a_paper(roster, person, other) { barred.has(other) }
-        }
+      reviewer is :of_school(_, _) and not (old barred).has(person) and every other: Person {
+        if not are_apart(roster, person, other) { barred.has(other) }
+      }
     }
 
     var current = turns.pop_front() else break
