@@ -3,7 +3,7 @@
 Gives an editor a quick picture of how a specialty developed. It finds the chain of papers that
 carries the most citation routes, draws it as a straight line with side schools leaving and
 rejoining it by year, and marks the prominent papers that a new manuscript doesn't cite. It can
-also suggest reviewers from each school.
+also suggest reviewers, from the editor's own shortlist and from each school.
 
     stet build
     tmp/main example/papers.csv example/citations.csv \
@@ -24,7 +24,8 @@ count. The papers in example/ are invented.
 | `--prominent PERCENT` | The share of routes that makes a paper prominent (20) |
 | `--reviewers N` | Suggests up to N reviewers at the end of the report. It needs `--authors` |
 | `--authors PATH` | The manuscript's authors, with one or more on each line, which may be in CSV quotes. It needs `--reviewers` |
-| `--active-since YEAR` | Suggests only people with a paper from this year on (the papers' greatest year minus 9). It needs both of those |
+| `--shortlist PATH` | People to suggest first, written as for `--authors`. It needs `--reviewers` |
+| `--active-since YEAR` | The schools suggest only people with a paper from this year on (the papers' greatest year minus 9). It needs `--reviewers` and `--authors` |
 
 It exits with 1 for a mistake in the data, 2 for a wrong option or an unreadable file, and 3 if it
 couldn't write its output.
@@ -55,18 +56,22 @@ couldn't write its output.
   shows it. A school's **candidates** are its papers' authors who have any paper from YEAR on.
 - A person has a **conflict** if they're an author of the manuscript, or share any paper with one.
   The report lists the candidates who do, and the authors who are on no paper.
+- The **shortlist** comes first, in its own order, until there are N. Its people needn't be in a
+  school, active or on any paper. But **it overrides no conflict**: someone who has one, or who shares
+  a paper with someone already suggested from it, is listed under "Left out for a conflict" instead.
 - A candidate's **weight** is the number of routes through at least one of their papers in that
   school. The report gives it as a share of all routes.
-- The schools take turns. Each names its heaviest candidate who has no conflict, isn't named yet,
-  and shares no paper with anyone named. Ties go to the later year of the last paper, and then by
-  surname and letter (none first).
+- The schools take turns to fill the remaining places. Each names its heaviest candidate who has no
+  conflict, isn't named yet, and shares no paper with anyone named. Ties go to the later year of the
+  last paper, and then by surname and letter (none first).
 
 Names are all that it knows of people, so check each suggestion yourself:
 - **Namesakes are one person.** "Park, Jae" and "Park, Jin" share their weight and their conflicts.
 - **One person written in two ways is two,** so a conflict can be missed, and an author can even be
   suggested. "Park", "Park, J." and "J. Park" all differ, as do "Novák" and "Novak", and so does a
   changed surname. Write the manuscript's authors in each way that your papers do, and look at
-  "Authors that aren't among the papers".
+  "Authors that aren't among the papers". Likewise, "shortlist, on no paper" may be a different
+  spelling of someone who has a conflict.
 - **Authors hidden by "et al." are unknown.** They're never suggested for that paper, and it gives
   them no conflict. Nor does a paper that isn't in your file.
 - **A comma doesn't separate people.** "Park, Lee" is one person, with the letter L. "et al." and
@@ -91,7 +96,10 @@ counts as one paper here. These cover any run that gets to its answer, but not t
   it. The number of them in all is right. In this list, a paper of a group counts by itself.
 - Nobody suggested is an author of the manuscript or shares a paper with one. No two suggested share
   a paper, nobody is suggested twice, and there are at most N. That's given the people that were
-  read from each list of authors. In these rules too, a paper of a group counts by itself.
+  read from each list of authors, and it covers the shortlist. In these rules too, a paper of a group
+  counts by itself.
+- The people who were read from the shortlist are suggested in its order, and before anyone else. One
+  is skipped just when the rules above forbid them, given those suggested before them.
 - The count of the routes through at least one of several papers is exact, and has each route once.
   That a reviewer's weight is this count, for the right papers, is only tested.
 - In the plan that the picture is drawn from, every line is a citation, and every prominent paper
@@ -109,10 +117,11 @@ Only tested, mostly on generated fields against a slow model:
   tie is settled.
 - That papers share a group only if they cite each other in a circle.
 - That the side branches are the strongest.
-- Splitting authors into names, and telling which names are one person.
+- Splitting authors and the shortlist into names, and telling which names are one person.
 - Who the candidates are, their weights, that each school names its heaviest in turn until there are
-  N or no more, and that the order of the rows doesn't matter. Also the lists of conflicts and of
-  authors on no paper, and, on examples, how the report words all this.
+  N or no more, and that the order of the rows doesn't matter. Also the lists of conflicts (those on
+  the shortlist among them) and of authors on no paper, and, on examples, how the report words all
+  this.
 - That the report, the CSV and the SVG say what was worked out: counts, shares, hover text, each
   line's numbering, the lines and the marks. Also that the report names ten citations of later
   papers at most, with their ids, years and group, and counts the rest.

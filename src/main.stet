@@ -29,7 +29,7 @@ data Options {
   reviewers: reviewers.Count?,  // suggest up to this many reviewers
   authors: cli.File?,  // the manuscript's authors, for --reviewers
   shortlist: cli.File?,  // the people to suggest first, for --reviewers
-  // suggest only people with a paper from this year on (the last ten years by default)
+  // schools suggest only people with a paper from this year on (the last ten years by default)
   active_since: Int?,
 }
   where active_since is none or reviewers is not none or authors is not none,

@@ -61,9 +61,8 @@ def test_large_circle(size):
     assert named[10:] == ["  and 109 more"]
 
 
-def suggest(references, bylines):
-    """Asks for ten reviewers of a manuscript by the first paper's authors, and checks the rules that
-    must hold. Returns the main chain's papers, and each reviewer's name, school and share."""
+def ask_for_reviewers(references, bylines, options):
+    """Returns the report's sections, for a manuscript by the first paper's authors."""
     with open("papers.csv", "w") as papers, open("citations.csv", "w") as citations:
         papers.write("id,year,authors\n")
         citations.write("citing,cited\n")
@@ -72,9 +71,15 @@ def suggest(references, bylines):
             citations.writelines(f"{paper},{other}\n" for other in cited)
     with open("authors.txt", "w") as authors:
         authors.write("\n".join(bylines[0]))
-    options = "papers.csv citations.csv --authors authors.txt --reviewers 10 --active-since 0"
-    command = [os.environ["PROGRAM"], *options.split()]
-    sections = subprocess.check_output(command, encoding="utf-8", timeout=30).split("\n\n")
+    inputs = "papers.csv citations.csv --authors authors.txt"
+    command = [os.environ["PROGRAM"], *inputs.split(), *options.split()]
+    return subprocess.check_output(command, encoding="utf-8", timeout=30).split("\n\n")
+
+
+def suggest(references, bylines):
+    """Asks for ten reviewers, and checks the rules that must hold. Returns the main chain's papers,
+    and each reviewer's name, school and share."""
+    sections = ask_for_reviewers(references, bylines, "--reviewers 10 --active-since 0")
     chain = [int(row.split("%")[1].split()[0]) for row in sections[1].splitlines()[2:]]
     named = [re.match(r"  (.*): (.*), (.*)%", row).groups() for row in sections[-2].splitlines()[1:]]
     people = {name for name, _, _ in named}
@@ -124,9 +129,33 @@ def test_reviewers_of_chain_with_shortcuts(size):
     assert [share for _, _, share in named] == ["100"] + ["99"] * 9
 
 
+def test_shortlist_of_everyone(size):
+    """The shortlist has every name on every paper, so it holds every conflict and many repeats."""
+    bylines = random_bylines(size, size // 3)
+    listed = [name for byline in bylines for name in byline]
+    with open("shortlist.txt", "w") as shortlist:
+        shortlist.write("\n".join(listed))
+    coauthors = {}
+    for byline in bylines:
+        for name in byline:
+            coauthors.setdefault(name, set()).update(byline)
+    expected, avoided = [], set(bylines[0])
+    for name in listed:
+        if not coauthors[name] & avoided:
+            expected.append(name)
+            avoided.add(name)
+
+    references = [[]] + [[paper] for paper in range(size - 1)]
+    sections = ask_for_reviewers(references, bylines, f"--reviewers {size} --shortlist shortlist.txt")
+    named, left_out = (re.findall(r"^  (.*?): ", section, re.M) for section in sections[-2:])
+    assert named == expected
+    assert sorted(named + left_out) == sorted(coauthors)
+
+
 test_dense_field(20_000)
 test_long_chain(20_000)
 test_large_circle(100_000)
 test_reviewers_of_dense_field(100_000)
 test_reviewers_of_long_chain(100_000)
 test_reviewers_of_chain_with_shortcuts(100_000)
+test_shortlist_of_everyone(100_000)
