@@ -79,36 +79,40 @@ Names are all that it knows of people, so check each suggestion yourself:
   and Water Council" is two people.
 
 ## What's proved, and what's tested
-Proved for every field, given what was read from the files and which papers form each group. A group
-counts as one paper here. These cover any run that gets to its answer, but not that every run does.
-- Each paper is in just one group, or by itself. The links that routes follow are exactly the
-  citations that were read, apart from those within a group. Each is there once, and is the same
-  from either end.
-- A citation's count is exactly the number of routes that use it, however large. So is the number
-  through a paper, and the number in all. They're compared with a list that's proved to have every
-  route once.
+The proofs are about what the program works out. Reading your files, deciding which papers form a
+group and which names are one person, and printing or drawing the answers are only tested. Nor is it
+proved that every run finishes.
+
+Proved about routes, where a group counts as one paper:
+- Each paper is in just one group, or by itself. Routes follow exactly the citations that were read,
+  each counted once, apart from those within a group.
+- A citation's count is exactly the number of routes that use it, however large. So are the number
+  of routes in all, the number through a paper, and the number through at least one of several.
 - If there's any route, a main chain is found. It's a route, its total is right, no route has a
   greater one, and a tie goes by the stated order.
-- The list of omissions has every prominent paper that isn't among the matched references, once, and
-  no other paper.
-- The list of citations to be named has just those of a later paper, each once, widest first and
-  with ties in the stated order. One is left out only if the list is full of those that come before
-  it. The number of them in all is right. In this list, a paper of a group counts by itself.
-- Nobody suggested is an author of the manuscript or shares a paper with one. No two suggested share
-  a paper, nobody is suggested twice, and there are at most N. That's given the people that were
-  read from each list of authors, and it covers the shortlist. In these rules too, a paper of a group
-  counts by itself.
-- The people who were read from the shortlist are suggested in its order, and before anyone else. One
-  is skipped just when the rules above forbid them, given those suggested before them.
-- The count of the routes through at least one of several papers is exact, and has each route once.
-  That a reviewer's weight is this count, for the right papers, is only tested.
 - In the plan that the picture is drawn from, every line is a citation, and every prominent paper
-  has a place. A label is marked just when it stands for an omitted paper.
-- Just before each file is saved, the system has said that it's a different file from each input,
-  and nothing else changes a file. That doesn't cover a link that's made in the instant between the
-  two, or a shell that sends the report to an input, as with `>> papers.csv`.
-- With both `--svg` and `--counts`, nothing is saved unless their names differ, and the system has
-  said that they aren't one existing file.
+  has a place.
+
+Proved about the report's lists, where each paper of a group counts by itself:
+- The papers listed as not cited are exactly the prominent ones that no reference matched, each
+  once. In the picture's plan, a label is marked just when it stands for one of them.
+- Citations of later papers are counted rightly. Those named are the widest in years, each once,
+  widest first and with ties in the stated order.
+
+Proved about reviewers, as far as names can tell people apart (see the limits above):
+- Nobody suggested is an author of the manuscript or shares a paper with one, even from the
+  shortlist. No two suggested share a paper, and nobody is suggested twice.
+- There are never more than N.
+- The shortlist's people come first, in its order, until there are N. One is skipped only for being
+  an author or already suggested, or for sharing a paper with an author or with someone before them
+  who is suggested. Whom the schools then choose, and that they choose anyone, is only tested.
+
+Proved about your files:
+- No input is overwritten: just before each file is saved, the system has said that it's a different
+  file from each input, and nothing else changes a file. That doesn't cover a link that's made in the
+  instant between the two, or a shell that sends the report to an input, as with `>> papers.csv`.
+- Nothing is saved if `--svg` and `--counts` give the same name, or the system says that they're one
+  existing file.
 
 Checked on every run: that no circle is left once the groups are merged.
 
@@ -119,9 +123,9 @@ Only tested, mostly on generated fields against a slow model:
 - That the side branches are the strongest.
 - Splitting authors and the shortlist into names, and telling which names are one person.
 - Who the candidates are, their weights, that each school names its heaviest in turn until there are
-  N or no more, and that the order of the rows doesn't matter. Also the lists of conflicts (those on
-  the shortlist among them) and of authors on no paper, and, on examples, how the report words all
-  this.
+  N or no more, and that the order of the rows doesn't matter.
+- The lists of those left out for a conflict and of authors on no paper. The wording of those lists
+  and of the suggestions is tested only on examples.
 - That the report, the CSV and the SVG say what was worked out: counts, shares, hover text, each
   line's numbering, the lines and the marks. Also that the report names ten citations of later
   papers at most, with their ids, years and group, and counts the rest.
