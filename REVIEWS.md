@@ -76,3 +76,55 @@ Each follows the rules as they're written, but could hurt.
   look like that.
 - `>> papers.csv` adds the report to that input, and exits with 0. `--svg new --counts ./new` saves
   the picture before it's refused.
+
+## 2027-01-09, a second look at the same program (5d54284)
+The code hasn't changed, so the findings above stand. Tried, with the built program:
+- The SVG's own coordinates for 2,500 random fields, with up to 99 branches asked for, circles and
+  crowded years. Each line ends at its two papers, crosses no label, and passes through no dot of
+  another color. It only doubles back if a later paper is cited. No label leaves the picture.
+- Hebrew, Persian, Chinese, Thai and Indic text, markup in titles, and a DOI full of punctuation.
+  I looked at two pictures in Chromium, though with no fonts for Chinese, Thai or the Indic scripts.
+- Pipes as inputs and outputs, the counts piped back in, a closed or full standard output, three
+  runs saving one file, and a save that's interrupted or hits a size limit. No file was left in part.
+- Stray and unclosed quotes, CR line ends, UTF-16 with its byte-order mark, and empty or swapped
+  files. All are refused, apart from empty references, which cite nothing.
+- Up to 200,000 papers with `--svg`, `--counts` and `--prominent 1`, with many citations of later
+  papers, and with 1,000 reviewers from 50 branches. Each took under 5 s and 600 MB.
+
+### One small bug
+**An invisible direction mark is printed as `�` in the reviewers' sections.** Such marks come with
+names pasted from web pages, and with Hebrew or Arabic text. With the citation `b,a`, the author
+`Young` and `--reviewers 2`, where `<LRM>` stands for U+200E:
+
+    id,year,authors
+    a,2020,"Lee, K.<LRM>"
+    b<LRM>,2021,Kim
+
+The lines should read `Lee, K.` and `b (2021)`, as the main chain's table does in the same report,
+since a person is "spelled as on their last paper" (README.md). The program prints
+`Lee, K.�: main chain, …` and `Kim: main chain, 100%, b� (2021)`. "Left out for a conflict" does it
+too. The right people are chosen.
+
+### More gaps for the owner to decide
+The first two can get an author of the manuscript suggested, with no sign of it in the report.
+Their examples use the citations `b,a` and `c,b`, and `--reviewers 3`, where a is by `Park, J.`, b by
+`Lee, K.` and c by `Kim`.
+- **A second author on a line can vanish, and README.md's safeguard doesn't show it.** With the
+  authors' line `Park, J.<TAB>Lee, K.`, as pasted from a spreadsheet's row, `Lee, K.` is suggested.
+  The line counts as Park, who is on a paper, so "Authors that aren't among the papers" doesn't
+  appear. It's the same with `Park, J. AND Lee, K.`, and `Park, J., Kim` gets Kim suggested.
+- **A repeated option drops its earlier file.** With `--authors park.txt --authors kim.txt`,
+  `Park, J.` is suggested. With `--references r1 --references r2`, a paper that only r1 lists is "not
+  cited", and adding `--svg r1` overwrites r1.
+- **A cell with one author on each line is one person.** If a's authors are `Park, J.` and `Lee, K.`
+  on two lines of one cell, the author `Park, J.` doesn't bar `Lee, K.`. The only sign is
+  `Park, J. Lee, K.: an author`. In the authors file, that same cell gets Park suggested, and lists
+  `"Park, J.` as not among the papers.
+- **The Chinese semicolon doesn't separate names.** With papers by `王伟；李娜` and by `李娜`, and the
+  author `王伟`, both "王伟；李娜" and `李娜` are suggested. `王伟` is listed as not among the papers.
+- **`--reviewers` runs without an `authors` column,** as when it's headed `Author`. No paper then
+  gives a conflict, so an author's coauthor on the shortlist is suggested, as "on no paper".
+- **Asking for every branch of a large field takes minutes.** On 100,000 papers with ten citations
+  each, `--branches 1000000` took 135 s to list 46,266 branches. A thousand took 6 s, and five 0.4 s.
+- In `--counts`, the `'` can go inside an id, and not just in front as NOTES.md says: `x;-y` is
+  saved as `x;'-y`. Few real ids look like that.
