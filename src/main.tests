@@ -938,3 +938,46 @@ test "the shortlist is never overwritten" with scenarios {
     expect read_file("short") == "Abe, K.\n"
   })
 }
+
+test "a repeated option doesn't lose its first file" with scenarios {
+  with_tool(() => {
+    write_file("r1", "a\n")
+    write_file("r2", "b\n")
+    expect_repeat("--references", "--references r1 --references r2 --svg r1")
+    expect read_file("r1") == "a\n"
+
+    write_file("abe", "Abe\n")
+    write_file("bell", "Bell\n")
+    expect_repeat("--authors", "--reviewers 3 --authors abe --authors bell")
+  })
+}
+
+test "any option that's given twice is refused, and nothing is saved" with scenarios {
+  given: List<(Text, Text)> = [
+    ("--references", "refs"),
+    ("--svg", "map"),
+    ("--title", "Fog"),
+    ("--counts", "out"),
+    ("--branches", "5"),
+    ("--prominent", "20"),
+    ("--reviewers", "2"),
+    ("--authors", "authors"),
+    ("--shortlist", "short"),
+    ("--active-since", "1990"),
+  ]
+  once = given.map(((option, value)) => "{option} {value}").join(" ")
+  (repeated, first_value) = given[each(0..given.size)]
+  again = each("{repeated} {first_value}", "{repeated}=7")
+  with_tool(() => {
+    for input in ["refs", "authors", "short", "7"] { write_file(input, "Young\n") }
+    expect_repeat(repeated, "{once} {again}")
+    expect read_file("map") is none and read_file("out") is none and read_file("7") == "Young\n"
+    expect run_command("papers cites {once}").exit_code == 0
+  })
+}
+
+fn expect_repeat(option: Str, options: Str) {
+  outcome = run_command("papers cites {options}")
+  expect outcome.exit_code == 2 and outcome.stdout.is_empty()
+  expect outcome.stderr.starts_with("mainline: {option} was given twice")
+}
