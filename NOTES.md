@@ -65,6 +65,8 @@ from it. The report says who, and why. A covering letter may well propose the au
 - If `--svg` and `--counts` give the same name, or two names of one file that exists, the run is
   refused before anything is saved or printed. With two different names of a file that doesn't exist
   yet, the picture is saved and the counts are refused.
+- An option that's given twice is refused by name, even with the same value, before anything is saved
+  or printed.
 - `--reviewers` and `--authors` each need the other, and `--active-since` and `--shortlist` need
   both. A run that lacks one exits with 2, and names an option that's missing.
 - Only with `--reviewers`, a name with three or more commas is refused with its file and line, on any

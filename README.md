@@ -27,8 +27,8 @@ count. The papers in example/ are invented.
 | `--shortlist PATH` | People to suggest first, written as for `--authors`. It needs `--reviewers` |
 | `--active-since YEAR` | The schools suggest only people with a paper from this year on (the papers' greatest year minus 9). It needs `--reviewers` and `--authors` |
 
-It exits with 1 for a mistake in the data, 2 for a wrong option or an unreadable file, and 3 if it
-couldn't write its output.
+It exits with 1 for a mistake in the data, 2 for a wrong or repeated option or an unreadable file,
+and 3 if it couldn't write its output.
 
 ## How it decides
 - Papers that cite each other in a circle are one **group**, which is then treated as one paper.
@@ -134,7 +134,8 @@ Only tested, mostly on generated fields against a slow model:
 - That Latin, Greek and Cyrillic labels fit their lanes in a font with Helvetica's widths. Chromium
   measures them, and the test is skipped without it. A wider label is cut off at its lane's edge.
   Chromium also checks that a share reads rightly beside a name that runs from right to left.
-- That the system recognizes a file by its other names, such as symbolic and hard links.
+- That the system recognizes a file by its other names, such as symbolic and hard links, and that a
+  repeated option is refused, so that every input you name is among those that are protected.
 
 A field of 200,000 papers and 4 million citations took about 6 seconds and 330 MB.
 

@@ -196,7 +196,8 @@ fn report_error(exit_code: u8, message: Str) -> u8 {
 }
 
 fn main() -> u8 {
-  options = cli.read<Options>("mainline") catch e { return cli.report(e) }
+  // A file that a repeated option displaced would be neither read nor kept from being overwritten.
+  options = cli.read<Options>("mainline", reject_repeats: true) catch e { return cli.report(e) }
   run(options) catch failure {
     return match failure {
       :mistake(message) => report_error(1, message)
