@@ -981,3 +981,35 @@ fn expect_repeat(option: Str, options: Str) {
   expect outcome.exit_code == 2 and outcome.stdout.is_empty()
   expect outcome.stderr.starts_with("mainline: {option} was given twice")
 }
+
+test "et al. is dropped with two spaces, a tab or a CR LF inside it" with scenarios {
+  with_tool(() => {
+    write_file(
+      "papers",
+      "id,year,authors\na,2020,Park et  al.\nb,2021,\"King, M., Jr., et  al.\"\nc,2022,\"Lee et\r\nal.\"\nd,2023,\"Moss, A., Jr.\"\n",
+    )
+    write_file("cites", "citing,cited\nb,a\nc,b\nd,c\n")
+    write_file("authors", "\tPark\t\nMoss, A., et \t al.\n")
+    stdout = """
+      4 papers, 3 citations, 1 route
+
+      Main chain: total count 3
+        count  share  year  id  paper
+                100%  2020  a   Park et al.
+            1   100%  2021  b   King, M., Jr., et al.
+            1   100%  2022  c   Lee et al.
+            1   100%  2023  d   Moss, A., Jr.
+
+      Suggested reviewers, active since 2014
+        Lee: main chain, 100%, c (2022)
+        King, M., Jr.: main chain, 100%, b (2021)
+        no more to suggest
+
+      Left out for a conflict
+        Moss, A., Jr.: an author
+        Park: an author
+
+      """
+    expect run_command("papers cites --reviewers 3 --authors authors") == CommandResult { stdout }
+  })
+}
