@@ -110,3 +110,30 @@ test "an author with three commas is reported with its line, however lines end" 
     ..,
   }
 }
+
+type Gap = space | tab | line_end(LineEnd)
+
+fn Gap.text(self) -> Text {
+  match self {
+    :space => " "
+    :tab => "\t"
+    :line_end(end) => end.text
+  }
+}
+
+test "an author is the same whatever the spacing of their et al., and no other is lost" (
+  first: Gap,
+  rest: List<Gap>,
+  is_quoted: Bool,
+) {
+  gap = first.text() + rest.map(each => each.text()).join("")
+  cell = "Park, J.{each(" ", ", ")}et{gap}al.{each("", " & Wu")}"
+  text = "Ng\n{if is_quoted { in_quotes(cell) } else { cell }}\nLee\n"
+  expect read_authors(text) == names.split("Ng; {cell.replace("et{gap}al.", "")}; Lee")
+}
+
+test "a line break joins no other lines, and a later mistake keeps its line" {
+  expect read_authors("Bonnet\nal. Smith\nPark et\nalbert").map(name => copy name.spelling)
+    == ["Bonnet", "al. Smith", "Park et", "albert"]
+  expect read_authors("Park et\r\n\r\nal.\r\nA, B, C, D") fails sheet.Mistake { line: 4, .. }
+}

@@ -54,3 +54,33 @@ test "a name with three commas is a mistake, on the first line that has one" {
 test "any text gives names that each have a surname" (authors: Text) {
   for name in split(authors) { expect not name.person.surname.is_empty() }
 }
+
+table Space | text: Str {
+  plain     | " "
+  tab       | "\t"
+  lf        | "\n"
+  cr_lf     | "\r\n"
+  no_break  | "\u{a0}"
+}
+
+table Token | text: Str {
+  surname   | "Park"
+  initial   | "J."
+  comma     | ","
+  semicolon | ";"
+  joiner    | "and"
+  others    | "et al."
+}
+
+test "the spacing inside et al. never changes a paper's names, wherever it stands" (
+  tokens: List<(Token, Space, List<Space>)>,
+) {
+  var neat = "", untidy = ""
+  for (token, first, rest) in tokens {
+    gap = first.text + rest.map(space => copy space.text).join("")
+    neat.add("{token.text} ")
+    untidy.add("{token.text.replace(" ", gap)} ")
+  }
+
+  expect split(untidy) == split(neat)
+}
