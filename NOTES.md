@@ -72,11 +72,13 @@ from it. The report says who, and why. A covering letter may well propose the au
 - Only with `--reviewers`, a name with three or more commas is refused with its file and line, on any
   paper, in the authors file or anywhere in the shortlist, and so is an authors file with no names.
   Commas that are dropped from a name's ends don't count. A shortlist with no names changes nothing.
-- In names, any run of spaces or line breaks is one space, also around "and". Spaces and commas after
-  "et al." don't stop it from being final. A name with nothing visible is empty.
+- In names, any run of spaces or line breaks is one space, also around "and" and inside "et al.".
+  Spaces and commas after "et al." don't stop it from being final. A name with nothing visible is
+  empty.
 - A name's letter is the first letter of any alphabet after its comma, with its accent. Other
   characters before it are passed over.
-- Any kind of line break ends a line of the authors file or the shortlist, even inside quotes.
+- Any kind of line break ends a line of the authors file or the shortlist, even inside quotes, unless
+  it's inside "et al.". The two lines are then one, with the number of the first.
 - A person who is twice on one paper counts once, and has the first of those spellings.
 - A reviewer's line gives their school, their weight as a share of all routes, their last paper in
   that school, and how many of all their papers are listed as prominent and not cited, if any are.

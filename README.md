@@ -48,7 +48,8 @@ and 3 if it couldn't write its output.
 
 ## How it suggests reviewers
 - Authors are split at `;`, `&` and ` and `. A final "et al." is dropped, and then spaces and commas
-  at a name's ends. A name with three or more commas is a mistake.
+  at a name's ends. In every file, any run of spaces, tabs or line breaks inside "et al." counts as
+  one space. A name with three or more commas is a mistake.
 - A **person** is a surname, up to the first comma, and the first letter after that comma, if any.
   They're matched as ids are, so "Park, J." and "PARK, Jae" are one person, and "Park" is another.
   A person is spelled as on their last paper. "Last" goes by year and then by id, as ties do.

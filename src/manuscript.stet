@@ -33,17 +33,30 @@ pub fn read_references(text: Str, supplied: Field) -> Manuscript {
 // CSV cell stands for what it holds.
 pub fn read_authors(text: Str) -> List<Name> {
   var authors = List<Name>()
-  for at, line in unicode.split_where(
-    text.trim_prefix("\u{feff}").replace("\r\n", "\n"),
-    ends_line,
-  ) {
+  for (number, line) in numbered_lines(text) {
     bare = unicode.trim_where(line, c => c.is_space() or unicode.is_default_ignorable(c))
     listed = quoted_cell(bare) else line
-    names.check(listed, at + 1)
+    names.check(listed, number)
     authors.append(names.split(listed))
   }
 
   authors
+}
+
+// The lines that aren't blank. One that breaks off inside an "et al." runs on into the next.
+fn numbered_lines(text: Str) -> List<(Int, Text)> {
+  plain = text.trim_prefix("\u{feff}").replace("\r\n", "\n")
+  var lines = List<(Int, Text)>()
+  for at, line in unicode.split_where(plain, ends_line) {
+    if unicode.trim(line).is_empty() { continue }
+    if lines.last() is some((_, last)) and names.parts_et_al(last, line) {
+      lines[lines.size - 1].1.add(" {line}")
+    } else {
+      lines.push((at + 1, line))
+    }
+  }
+
+  lines
 }
 
 // If the line is just one properly quoted CSV cell, returns what the cell holds.

@@ -28,6 +28,12 @@ pub fn check_papers(text: Str) {
   sheet.each_row(text, [], ["authors"], row => check(row.cells[0], row.line))
 }
 
+// Whether a line break between these two lines would be inside an "et al.".
+pub fn parts_et_al(line: Str, next: Str) -> Bool {
+  (_, last_word) = unicode.split_suffix_where(unicode.trim(line), unicode.is_letter)
+  last_word == "et" and unicode.trim(next).starts_with("al.")
+}
+
 fn spellings(authors: Str) -> List<Text> {
   spaced = unicode.split_where(authors, c => c.is_space()).join(" ")
   unicode
@@ -37,7 +43,20 @@ fn spellings(authors: Str) -> List<Text> {
 }
 
 fn tidy(name: Str) -> Text {
-  unicode.words(trim_ends(trim_ends(name).trim_suffix("et al."))).join(" ")
+  unicode.words(trim_ends(trim_ends(close_up_et_al(name)).trim_suffix("et al."))).join(" ")
+}
+
+// Puts one space in place of each run of them inside an "et al.".
+fn close_up_et_al(name: Str) -> Text {
+  if not name.contains("al.") { return name }
+  pieces = name.split_text("al.")
+  var text = ""
+  for piece in pieces[..pieces.size - 1] {
+    (start, gap) = unicode.split_suffix_where(piece, c => c.is_space())
+    text.add(if start.ends_with("et") and gap.size > 0 { "{start} al." } else { "{piece}al." })
+  }
+
+  text + pieces[pieces.size - 1]
 }
 
 fn trim_ends(name: Str) -> Str { unicode.trim_where(name, c => c == ',' or c.is_space()) }
