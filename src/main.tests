@@ -1013,3 +1013,24 @@ test "et al. is dropped with two spaces, a tab or a CR LF inside it" with scenar
     expect run_command("papers cites --reviewers 3 --authors authors") == CommandResult { stdout }
   })
 }
+
+test "a second person on a line of the authors or the shortlist is refused, and nothing is saved"
+    with scenarios {
+  file = each("authors", "short")
+  (text, line, problem) = each(
+    ("Young\t\nPark, J.\tKim\n", 2, `"Park, J. Kim" has a tab in it`),
+    ("Park, J.\tLee, K.\n", 1, `"Park, J. Lee, K." has a tab in it`),
+    ("Young, T., et al.\n\nPark, J. AND Kim\n", 3, `"Park, J. AND Kim" has "and" in it`),
+    ("Park, J., Kim\n", 1, `"Park, J., Kim" has two or more commas`),
+    ("Abe\nBell\n\"King, M., Jr.\"\n", 3, `"King, M., Jr." has two or more commas`),
+  )
+
+  with_tool(() => {
+    write_file("authors", "Young\n")
+    write_file("short", "Abe\n")
+    write_file(file, text)
+    expect run_command("papers cites --reviewers 1 --authors authors --shortlist short --svg map")
+      == refusal(1, "{file}: line {line}: the name {problem}. Put \";\" between names")
+    expect read_file("map") is none
+  })
+}
