@@ -137,3 +137,56 @@ test "a line break joins no other lines, and a later mistake keeps its line" {
     == ["Bonnet", "al. Smith", "Park et", "albert"]
   expect read_authors("Park et\r\n\r\nal.\r\nA, B, C, D") fails sheet.Mistake { line: 4, .. }
 }
+
+// What an editor might put between two names on a line.
+table Joint | text: Str | is_split: Bool {
+  semicolon | ";"       | true
+  ampersand | "&"       | true
+  word      | " and "   | true
+  tabbed    | "\tand\t" | true
+  tab       | "\t"      | false
+  comma     | ","       | false
+  capitals  | " AND "   | false
+  mixed     | " aNd "   | false
+}
+
+table Padding | text: Str {
+  bare        | ""
+  space       | " "
+  tab         | "\t"
+  no_break    | "\u{a0}"
+}
+
+data Listed { has_others: Bool, padding: (Padding, Padding), joint: Joint }
+
+test "a line gives each of its people if it's split between them, and is otherwise refused" (
+  drawn: List<Listed>,
+  is_quoted: Bool,
+) {
+  var cell = "", expected = List<Text>()
+  listed = drawn.first_items(4)
+  for at, person in listed {
+    if at > 0 { cell.add(person.joint.text) }
+    others = if person.has_others { ", et \tal." } else { "" }
+    cell.add("{person.padding.0.text}Park{at}, J.{others}{person.padding.1.text}")
+    expected.push("Park{at}, J.")
+  }
+
+  text = "\n{if is_quoted { in_quotes(cell) } else { cell }}\n"
+  if listed.last_items(listed.size - 1).all(person => person.joint.is_split) {
+    expect read_authors(text).map(name => copy name.spelling) == expected
+  } else {
+    expect read_authors(text) fails sheet.Mistake { line: 2, .. }
+  }
+}
+
+test "a tab or an and is a mistake just where it's left inside a name" {
+  refused =
+    each("Park,\tJ.", "Park\tLee", "Park And Lee", "Park\u{a0}AND Lee", "Park \u{200e}and Lee")
+  expect read_authors(refused) fails sheet.Mistake { line: 1, .. }
+
+  name =
+    each("Park, J. Kim", "王伟；李娜", "AND, M.", "Metin AND", "ANDERSON SAND", "Park et al. Lab")
+  expect read_authors("\t,{name.replace("et ", "et\t")},\t,").map(each => copy each.spelling)
+    == [name]
+}

@@ -84,3 +84,8 @@ test "the spacing inside et al. never changes a paper's names, wherever it stand
 
   expect split(untidy) == split(neat)
 }
+
+test "in the papers, a name may hold a tab, two commas or AND" {
+  check_papers("id,authors\na,\"Park, J.\tLee, K.\"\nb,Park AND Lee")
+  expect spelled("Park, J.\tLee, K.; Park AND Lee") == ["Park, J. Lee, K.", "Park AND Lee"]
+}
