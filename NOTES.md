@@ -69,9 +69,10 @@ from it. The report says who, and why. A covering letter may well propose the au
   or printed.
 - `--reviewers` and `--authors` each need the other, and `--active-since` and `--shortlist` need
   both. A run that lacks one exits with 2, and names an option that's missing.
-- Only with `--reviewers`, a name with three or more commas is refused with its file and line, on any
-  paper, in the authors file or anywhere in the shortlist, and so is an authors file with no names.
-  Commas that are dropped from a name's ends don't count. A shortlist with no names changes nothing.
+- Only with `--reviewers`, a name that README.md calls a mistake is refused with its file and line,
+  and so is an authors file with no names. Commas and tabs that are dropped from a name's ends don't
+  count, and nor do tabs around the "and" between two names. A shortlist with no names changes
+  nothing.
 - In names, any run of spaces or line breaks is one space, also around "and" and inside "et al.".
   Spaces and commas after "et al." don't stop it from being final. A name with nothing visible is
   empty.

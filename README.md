@@ -49,7 +49,11 @@ and 3 if it couldn't write its output.
 ## How it suggests reviewers
 - Authors are split at `;`, `&` and ` and `. A final "et al." is dropped, and then spaces and commas
   at a name's ends. In every file, any run of spaces, tabs or line breaks inside "et al." counts as
-  one space. A name with three or more commas is a mistake.
+  one space.
+- In the authors file and anywhere in the shortlist, a name is then **a mistake if it still holds a
+  tab, two or more commas, or "and" in any case between spaces.** Put `;` between names, and write
+  "King, M., Jr." as "King, M.", who is the same person. In the papers, only a name with three or
+  more commas is a mistake.
 - A **person** is a surname, up to the first comma, and the first letter after that comma, if any.
   They're matched as ids are, so "Park, J." and "PARK, Jae" are one person, and "Park" is another.
   A person is spelled as on their last paper. "Last" goes by year and then by id, as ties do.
@@ -75,9 +79,11 @@ Names are all that it knows of people, so check each suggestion yourself:
   spelling of someone who has a conflict.
 - **Authors hidden by "et al." are unknown.** They're never suggested for that paper, and it gives
   them no conflict. Nor does a paper that isn't in your file.
-- **A comma doesn't separate people.** "Park, Lee" is one person, with the letter L. "et al." and
-  "and" count only as written here, so "ET AL.", "et al" and "AND" stay part of a name, while "Food
-  and Water Council" is two people.
+- **Names that run together aren't always noticed.** "Park, J. Kim" is one person, and so is "Park,
+  Lee", with the letter L. Neither `；` nor a line break within a paper's cell separates names, and in
+  the papers, nor does a tab or "AND".
+- **"et al." and "and" count only as written here,** so "ET AL." and "et al" stay part of a name,
+  while "Food and Water Council" is two people.
 
 ## What's proved, and what's tested
 The proofs are about what the program works out. Reading your files, deciding which papers form a
@@ -122,7 +128,8 @@ Only tested, mostly on generated fields against a slow model:
   tie is settled.
 - That papers share a group only if they cite each other in a circle.
 - That the side branches are the strongest.
-- Splitting authors and the shortlist into names, and telling which names are one person.
+- Splitting authors and the shortlist into names, refusing those that run together, and telling
+  which names are one person.
 - Who the candidates are, their weights, that each school names its heaviest in turn until there are
   N or no more, and that the order of the rows doesn't matter.
 - The lists of those left out for a conflict and of authors on no paper. The wording of those lists

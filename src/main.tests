@@ -687,7 +687,7 @@ test "a name with three commas is refused only with --reviewers, and nothing is 
   problem = `the name "Park, J., Lee, K." has three or more commas. Put ";" between names`
   with_tool(() => {
     write_file("authors", "Ng\nPark, J., Lee, K.\n")
-    expect run_command(command) == refusal(1, "authors: line 2: {problem}")
+    expect run_command(command) == refusal(1, "authors: line 2: {problem.replace("three", "two")}")
 
     write_file("papers", "id,year,authors\na,2020,Abe\nb,2021,\"Park, J., Lee, K., & Kim, S.\"\n")
     write_file("cites", "citing,cited\nb,a\n")
@@ -920,7 +920,7 @@ test "a shortlist with no names changes nothing" with scenarios {
 test "a shortlist that's missing or has a name with three commas is refused, and nothing is saved"
     with scenarios {
   command = "papers cites --authors authors --reviewers {each(1, 3)} --svg map --shortlist"
-  problem = `the name "Diaz, R., Egan, C." has three or more commas. Put ";" between names`
+  problem = `the name "Diaz, R., Egan, C." has two or more commas. Put ";" between names`
   with_tool(() => {
     write_small_field("Abe, K.\nDiaz, R., Egan, C.\n")
     expect run_command("{command} absent") == refusal(2, "absent: no such file or folder")

@@ -36,7 +36,7 @@ pub fn read_authors(text: Str) -> List<Name> {
   for (number, line) in numbered_lines(text) {
     bare = unicode.trim_where(line, c => c.is_space() or unicode.is_default_ignorable(c))
     listed = quoted_cell(bare) else line
-    names.check(listed, number)
+    names.check_listed(listed, number)
     authors.append(names.split(listed))
   }
 

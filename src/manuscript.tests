@@ -173,7 +173,7 @@ test "a line gives each of its people if it's split between them, and is otherwi
   }
 
   text = "\n{if is_quoted { in_quotes(cell) } else { cell }}\n"
-  if listed.last_items(listed.size - 1).all(person => person.joint.is_split) {
+  if listed.is_empty() or listed[1..].all(person => person.joint.is_split) {
     expect read_authors(text).map(name => copy name.spelling) == expected
   } else {
     expect read_authors(text) fails sheet.Mistake { line: 2, .. }

@@ -11,21 +11,36 @@ pub data Name { person: Person, spelling: Text }
 
 // The names in this list of authors, in its order.
 pub fn split(authors: Str) -> List<Name> {
-  spellings(authors).map(spelling => Name { person: person_named(spelling), spelling })
+  written_names(authors).map(name => Name { person: person_named(name), spelling: spell(name) })
 }
 
-// A name with so many commas is most likely several, as in "Park, J., Lee, K.".
-pub fn check(authors: Str, line: Int) {
-  for name in spellings(authors) {
-    if name.count(",") < 3 { continue }
-    message = "the name \"{name}\" has three or more commas. Put \";\" between names"
-    fail Mistake { line, message }
+// Checks the authors of each paper in this CSV text. A name with so many commas is most likely
+// several, as in "Park, J., Lee, K.".
+pub fn check_papers(text: Str) {
+  sheet.each_row(text, [], ["authors"], row => {
+    for name in written_names(row.cells[0]) {
+      if name.count(",") >= 3 { fail run_together(name, "three or more commas", row.line) }
+    }
+  })
+}
+
+// Checks a line of the authors file or the shortlist. It's stricter than for the papers, since an
+// author who is taken for part of another's name could be suggested.
+pub fn check_listed(people: Str, line: Int) {
+  for name in written_names(people) {
+    if sign_of_several(name) is some(sign) { fail run_together(name, sign, line) }
   }
 }
 
-// Checks the authors of each paper in this CSV text.
-pub fn check_papers(text: Str) {
-  sheet.each_row(text, [], ["authors"], row => check(row.cells[0], row.line))
+fn sign_of_several(name: Str) -> Text? {
+  if name.has('\t') { return "a tab in it" }
+  if name.count(",") >= 2 { return "two or more commas" }
+  if field.visible(name).lower_ascii().contains(" and ") { return `"and" in it` }
+  none
+}
+
+fn run_together(name: Str, sign: Str, line: Int) -> Mistake {
+  Mistake { line, message: "the name \"{spell(name)}\" has {sign}. Put \";\" between names" }
 }
 
 // Whether a line break between these two lines would be inside an "et al.".
@@ -34,16 +49,30 @@ pub fn parts_et_al(line: Str, next: Str) -> Bool {
   last_word == "et" and unicode.trim(next).starts_with("al.")
 }
 
-fn spellings(authors: Str) -> List<Text> {
-  spaced = unicode.split_where(authors, c => c.is_space()).join(" ")
+// Each name, trimmed. It keeps its tabs, but any other kind of space is a plain one.
+fn written_names(authors: Str) -> List<Text> {
+  spaced = unicode.split_where(authors, c => c.is_space() and c != '\t').join(" ")
   unicode
-    .split_where(spaced.replace(" and ", ";"), c => c is ';' | '&')
-    .map(part => tidy(part))
-    .filter(name => not tidy(field.visible(name)).is_empty())
+    .split_where(replace_and(spaced), c => c is ';' | '&')
+    .map(part => trim_name(part))
+    .filter(name => not trim_name(field.visible(name)).is_empty())
 }
 
-fn tidy(name: Str) -> Text {
-  unicode.words(trim_ends(trim_ends(close_up_et_al(name)).trim_suffix("et al."))).join(" ")
+// Puts ";" in place of each " and ", either of whose spaces may be a tab.
+fn replace_and(authors: Str) -> Text {
+  var parts = List<Str>(), start = 0
+  for part in authors.replace("\t", " ").split_text(" and ") {
+    parts.push(authors[start..start + part.size])
+    start += part.size + " and ".size
+  }
+
+  parts.join(";")
+}
+
+fn spell(name: Str) -> Text { unicode.words(name).join(" ") }
+
+fn trim_name(name: Str) -> Text {
+  trim_ends(trim_ends(close_up_et_al(name)).trim_suffix("et al."))
 }
 
 // Puts one space in place of each run of them inside an "et al.".
@@ -61,9 +90,9 @@ fn close_up_et_al(name: Str) -> Text {
 
 fn trim_ends(name: Str) -> Str { unicode.trim_where(name, c => c == ',' or c.is_space()) }
 
-fn person_named(spelling: Str) -> Person {
+fn person_named(written: Str) -> Person {
   // An unseen character may have shielded a comma or an "et al." at one end.
-  name = tidy(field.visible(spelling))
+  name = spell(trim_name(field.visible(written)))
   (surname, rest) = name.cut(',')
   first = unicode.nfc(rest else "").char_list().first_where(c => unicode.is_letter(c))
   letter = if first is some(c) { field.id_key("{c}") } else { "" }
