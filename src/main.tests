@@ -1034,3 +1034,47 @@ test "a second person on a line of the authors or the shortlist is refused, and 
     expect read_file("map") is none
   })
 }
+
+test "a Turkish name or id is the same in capitals" with scenarios {
+  with_tool(() => {
+    listed = """
+      id,year,authors
+      yılmaz02,2020,Yılmaz
+      b,2021,ÇELİK
+      c,2022,"Kaya, İ."
+      d,2023,YILMAZ; Lee
+      e,2024,Celik
+      """
+    write_file("papers", listed)
+    write_file("cites", "citing,cited\nb,YILMAZ02\nc,b\nd,c\ne,d\n")
+    write_file("refs", "YILMAZ02\nb\nc\nd\n")
+    write_file("authors", "Çelik\nYılmaz\nKaya, Ilhan\n")
+    stdout = """
+      5 papers, 4 citations, 1 route
+
+      Main chain: total count 4
+        count  share  year  id        paper
+                100%  2020  yılmaz02  Yılmaz
+            1   100%  2021  b         ÇELİK
+            1   100%  2022  c         Kaya, İ.
+            1   100%  2023  d         YILMAZ; Lee
+            1   100%  2024  e         Celik
+
+      Prominent papers that the manuscript doesn't cite
+        100%  2024  e  Celik
+
+      Suggested reviewers, active since 2015
+        Celik: main chain, 100%, e (2024), 1 not cited
+        no more to suggest
+
+      Left out for a conflict
+        Kaya, İ.: an author
+        Lee: wrote d (2023) with an author
+        YILMAZ: an author
+        ÇELİK: an author
+
+      """
+    expect run_command("papers cites --reviewers 3 --authors authors --references refs")
+      == CommandResult { stdout }
+  })
+}
