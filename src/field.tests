@@ -1,3 +1,5 @@
+import ./samples { Glyph, as_counted, as_written }
+
 fn mistake_in(papers: Str, citations: Str = "citing,cited") -> Text {
   var field = read_papers(papers) catch e { return "papers {e.line}: {e.message}" }
   field.read_citations(citations) catch e { return "citations {e.line}: {e.message}" }
@@ -54,4 +56,30 @@ test "blank rows and other columns never get a file refused" {
 
 test "a mistake in the headings is reported on their line" {
   expect mistake_in("\n\nid,date\na,1") == "papers 3: there's no column named year"
+}
+
+test "ids are matched, sorted and found to be repeated by their small letters" (
+  left: [Glyph; 2],
+  right: [Glyph; 2],
+) {
+  (first, second) = (as_written(left), as_written(right))
+  papers = "id,year\n{first},1\n{second},1"
+  if as_counted(left) == as_counted(right) {
+    expect mistake_in(papers) == "papers 3: the id \"{second}\" is also on line 2"
+    return
+  }
+
+  field = read_papers(papers)
+  place = if as_counted(left) < as_counted(right) { 0 } else { 1 }
+  expect field.papers[place].id == first
+  expect field.find(as_counted(left)) == place
+}
+
+test "every letter is the same in capitals, in small letters and with its accents apart" {
+  for code in 0..0x2000 {
+    letter = "{Char.of(u32(code)) else panic("the surrogates come later")}"
+    for other in [unicode.upper(letter), unicode.lower(letter), unicode.nfd(letter)] {
+      expect id_key(other) == id_key(letter)
+    }
+  }
 }

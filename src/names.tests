@@ -1,3 +1,5 @@
+import ./samples { Glyph, as_counted, as_written }
+
 fn spelled(authors: Str) -> List<Text> { split(authors).map(name => copy name.spelling) }
 
 fn only_person(name: Str) -> Person {
@@ -88,4 +90,15 @@ test "the spacing inside et al. never changes a paper's names, wherever it stand
 test "in the papers, a name may hold a tab, two commas or AND" {
   check_papers("id,authors\na,\"Park, J.\tLee, K.\"\nb,Park AND Lee")
   expect spelled("Park, J.\tLee, K.; Park AND Lee") == ["Park, J. Lee, K.", "Park AND Lee"]
+}
+
+test "a person goes by the small letters of their name, and keeps their spelling" (
+  first: Glyph,
+  rest: List<Glyph>,
+  letter: Glyph,
+) {
+  surname = [first] + rest
+  spelling = "{as_written(surname)}, {letter.text}."
+  person = Person { surname: as_counted(surname), letter: letter.plain }
+  expect split(spelling) == [Name { person, spelling }]
 }

@@ -64,3 +64,28 @@ pub fn diamonds(count: Int) -> Field {
 
   field_of(papers, routes)
 }
+
+// Ways to write a letter, and the small letter that each counts as.
+pub table Glyph      | text: Str          | plain: Str {
+  capital_c          | "C"                | "c"
+  small_i            | "i"                | "i"
+  capital_i          | "I"                | "i"
+  dotless            | "ı"                | "i"
+  dotted             | "İ"                | "i"
+  capital_and_dot    | "I\u{307}"         | "i"
+  small_and_dot      | "i\u{307}"         | "i"
+  dotless_and_dot    | "ı\u{307}"         | "i"
+  unseen_before_dot  | "I\u{200d}\u{307}" | "i"
+  small_j            | "j"                | "j"
+  cedilla            | "Ç"                | "ç"
+  circumflex         | "Î"                | "î"
+  dotless_circumflex | "ı\u{302}"         | "î"
+  dotted_circumflex  | "İ\u{302}"         | "î"
+  ogonek             | "į"                | "į"
+  dotted_ogonek      | "İ\u{328}"         | "į"
+  ogonek_and_dot     | "Į\u{307}"         | "į"
+  dotted_z           | "Z\u{307}"         | "ż"
+}
+
+pub fn as_written(glyphs: [Glyph]) -> Text { glyphs.map(glyph => copy glyph.text).join("") }
+pub fn as_counted(glyphs: [Glyph]) -> Text { glyphs.map(glyph => copy glyph.plain).join("") }
