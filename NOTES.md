@@ -31,6 +31,7 @@ from it. The report says who, and why. A covering letter may well propose the au
   README.md says.
 - Ids and column names match whatever their case or surrounding spaces. Other columns and blank rows
   are ignored.
+- `I`, `İ` and `ı` count as `i` in ids and names, also under another accent, but not in column names.
 - Invisible characters in an id, such as a zero-width space, don't count when ids are matched or
   sorted. Any kind of line break ends a reference.
 - A repeated id, a year that isn't a whole number, a row with more or fewer cells than the headings,

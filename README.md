@@ -38,6 +38,10 @@ and 3 if it couldn't write its output.
 - **Ties** go to the earlier year, and then to the id that sorts first as text, ignoring case (so
   `p10` is before `p9`). Tied chains are compared from their earliest end, at the first paper where
   they differ. A group takes the place of its first paper in that order.
+- Wherever ids, surnames or a name's letter are matched or sorted, **case doesn't count**, and `I`,
+  `İ` and `ı` all count as `i`, even if the dot is a separate combining character. So ÇELİK is Çelik,
+  and `YILMAZ02` and `yılmaz02` are one id, which two papers can't share. Other accents do count, so
+  Çelik isn't Celik. Spellings are printed as written.
 - A **side branch** grows from a paper that isn't shown yet, by the heaviest citation back and the
   heaviest forward, until it meets a paper that is shown or runs out. The one with the greatest
   total is added, and then the next.

@@ -169,7 +169,24 @@ pub fn Field.find(self, id: Str) -> Size? { @positions.get(id_key(id)) }
 // web page may also hold characters that nobody can see.
 pub fn id_key(id: Str) -> Text {
   if id.is_ascii() { return unicode.name_key(id) }
-  unicode.name_key(visible(id))
+  with_plain_i(unicode.name_key(visible(id)))
+}
+
+const dot_above = '\u{307}'
+
+// Turkish pairs İ with i and I with ı, and other languages pair I with i. So all four are one
+// letter, whose dot doesn't count, though its other accents do. Takes and returns text in NFC.
+pub fn with_plain_i(text: Str) -> Text {
+  if not text.chars.any(c => c is 'İ' | 'ı' or c == dot_above) { return text }
+  var plain = "", is_on_i = false
+  for c in unicode.nfd(text).chars {
+    if unicode.category(c) is not :nonspacing_mark { is_on_i = c is 'I' | 'i' | 'ı' }
+    if not (is_on_i and c == dot_above) {
+      plain.push_char(if c == 'ı' { 'i' } else { c })
+    }
+  }
+
+  unicode.nfc(plain)
 }
 
 pub fn visible(text: Str) -> Text {

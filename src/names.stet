@@ -94,7 +94,8 @@ fn person_named(written: Str) -> Person {
   // An unseen character may have shielded a comma or an "et al." at one end.
   name = spell(trim_name(field.visible(written)))
   (surname, rest) = name.cut(',')
-  first = unicode.nfc(rest else "").char_list().first_where(c => unicode.is_letter(c))
+  given = field.with_plain_i(unicode.nfc(rest else ""))
+  first = given.char_list().first_where(c => unicode.is_letter(c))
   letter = if first is some(c) { field.id_key("{c}") } else { "" }
   Person { surname: field.id_key(surname), letter }
 }
