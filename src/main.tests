@@ -1078,3 +1078,16 @@ test "a Turkish name or id is the same in capitals" with scenarios {
       == CommandResult { stdout }
   })
 }
+
+test "neither an author nor their coauthor is suggested, whatever the case and spacing of et al."
+    with scenarios {
+  others = "{each("et", "Et", "ET")}{each(" ", "  ", "\r\n")}{each("al.", "AL.")}"
+  (on_paper, in_list) = each(("Park {others}", "Park"), ("Park", "Park, {others}"))
+  with_tool(() => {
+    write_file("papers", "id,year,authors\na,1990,\"Lee & {on_paper}\"\nb,1991,Kim\nc,1,\nd,1,\n")
+    write_file("authors", in_list)
+    expect suggestions("--reviewers 3").starts_with(
+      "Suggested reviewers, active since 1982\n  Kim: Branch A, 50%, b (1991)\n  no more to suggest\n"
+    )
+  })
+}
