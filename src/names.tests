@@ -102,3 +102,19 @@ test "a person goes by the small letters of their name, and keeps their spelling
   person = Person { surname: as_counted(surname), letter: letter.plain }
   expect split(spelling) == [Name { person, spelling }]
 }
+
+test "a person is the same whatever the case of their name and its et al." (capitals: [Bool; 16]) {
+  name = each("park et al.", "park, j.,et al.", "park, et  al.")
+  var mixed = ""
+  for at, byte in name.bytes {
+    letter = "{Char(byte)}"
+    mixed.add(if capitals[at] { letter.upper_ascii() } else { letter })
+  }
+
+  expect only_person(mixed) == only_person(name)
+}
+
+test "et al. in capitals stays in a spelling, and is never cut from a longer word" {
+  expect spelled("PARK ET AL.") == ["PARK ET AL."]
+  expect only_person("Bonnet Al.").surname == "bonnet al."
+}
