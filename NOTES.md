@@ -21,7 +21,7 @@ from it. The report says who, and why. A covering letter may well propose the au
    whatever the order of my rows.
 9. No citation is dropped or turned around because of its years.
 10. Nobody suggested is an author of the manuscript or shares a paper with one, even if they're on
-    my shortlist.
+    my shortlist, and whatever the case of their name or the case or spacing of its "et al.".
 11. No two suggested share a paper, and nobody is suggested twice, even from my shortlist.
 12. The suggestions never depend on the order of the rows of my papers and citations.
 13. There are never more than N suggestions, and those from my shortlist come before the others.

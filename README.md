@@ -86,8 +86,9 @@ Names are all that it knows of people, so check each suggestion yourself:
 - **Names that run together aren't always noticed.** "Park, J. Kim" is one person, and so is "Park,
   Lee", with the letter L. Neither `；` nor a line break within a paper's cell separates names, and in
   the papers, nor does a tab or "AND".
-- **"et al." and "and" count only as written here,** so "ET AL." and "et al" stay part of a name,
-  while "Food and Water Council" is two people.
+- **"et al." needs its period.** "Park et al" isn't Park. "PARK ET AL." is, though it's printed whole,
+  and a comma before its "ET" counts as one of the name's.
+- **" and " always separates people,** so "Food and Water Council" is two.
 
 ## What's proved, and what's tested
 The proofs are about what the program works out. Reading your files, deciding which papers form a

@@ -46,7 +46,8 @@ fn run_together(name: Str, sign: Str, line: Int) -> Mistake {
 // Whether a line break between these two lines would be inside an "et al.".
 pub fn parts_et_al(line: Str, next: Str) -> Bool {
   (_, last_word) = unicode.split_suffix_where(unicode.trim(line), unicode.is_letter)
-  last_word == "et" and unicode.trim(next).starts_with("al.")
+  last_word.equals_no_case_ascii("et")
+    and unicode.trim(next).first_bytes(3).equals_no_case_ascii("al.")
 }
 
 // Each name, trimmed. It keeps its tabs, but any other kind of space is a plain one.
@@ -92,10 +93,17 @@ fn trim_ends(name: Str) -> Str { unicode.trim_where(name, c => c == ',' or c.is_
 
 fn person_named(written: Str) -> Person {
   // An unseen character may have shielded a comma or an "et al." at one end.
-  name = spell(trim_name(field.visible(written)))
+  name = without_others(spell(trim_name(field.visible(written))))
   (surname, rest) = name.cut(',')
   given = field.with_plain_i(unicode.nfc(rest else ""))
   first = given.char_list().first_where(c => unicode.is_letter(c))
   letter = if first is some(c) { field.id_key("{c}") } else { "" }
   Person { surname: field.id_key(surname), letter }
+}
+
+// A final "ET AL." stays in a spelling, but a name in capitals is still the same person.
+fn without_others(name: Str) -> Str {
+  ending = name.last_bytes(" et al.".size)
+  if ending.lower_ascii() is not " et al." | ",et al." { return name }
+  trim_ends(name[..name.size - ending.size])
 }
