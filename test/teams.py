@@ -1,0 +1,50 @@
+#!/usr/bin/env python3
+"""Asks the built program for reviewers in fields where large teams write some of the papers."""
+import os
+import random
+import subprocess
+
+
+def write_field(size, rng, team_byline):
+    """One paper in a hundred is a team's, and every paper cites a recent one of those."""
+    with open("papers.csv", "w") as papers, open("citations.csv", "w") as citations:
+        papers.write("id,year,authors\n")
+        citations.write("citing,cited\n")
+        for paper in range(size):
+            names = [f"N{rng.randrange(33_000)}" for _ in range(3)]
+            if paper % 100 == 0:
+                names = team_byline(paper)
+            papers.write(f"p{paper},{1986 + paper // 2500},{'; '.join(names)}\n")
+            cited = [paper - 1 - int(rng.expovariate(1 / 10_000)) for _ in range(9)]
+            cited.append(((paper - 1) // 100 - int(rng.expovariate(1 / 5))) * 100)
+            citations.writelines(f"p{paper},p{other}\n" for other in cited if other >= 0)
+
+
+def suggest():
+    """Returns the lines of ten reviewers, which should take seconds."""
+    with open("authors.txt", "w") as authors:
+        authors.write("Young\n")
+    options = "papers.csv citations.csv --authors authors.txt --reviewers 10"
+    command = [os.environ["PROGRAM"], *options.split()]
+    report = subprocess.check_output(command, encoding="utf-8", timeout=30)
+    return [line.strip() for line in report.split("\n\n")[-2].splitlines()[1:]]
+
+
+def test_large_collaboration():
+    rng = random.Random(1)
+    write_field(100_000, rng, lambda _: [f"M{n}" for n in range(3000) if rng.random() < 0.9])
+    assert suggest() == [
+        "M529: main chain, 99%, p99100 (2025)",
+        "N12316: Branch A, 17%, p1759 (1986)",
+        "N23924: Branch B, 13%, p67267 (2012)",
+        "N24211: Branch C, 22%, p93793 (2023)",
+        "N4941: Branch D, 13%, p7384 (1988)",
+        "N19213: Branch E, 18%, p65983 (2012)",
+        "N18730: main chain, 39%, p46283 (2004)",
+        "N13208: Branch A, 17%, p14499 (1991)",
+        "N4803: Branch B, 13%, p45910 (2004)",
+        "N18981: Branch C, 15%, p88926 (2021)",
+    ]
+
+
+test_large_collaboration()
