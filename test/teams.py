@@ -47,4 +47,22 @@ def test_large_collaboration():
     ]
 
 
+def test_drawn_teams(first, seed, teams, share, tenure):
+    """The teams take turns to write. A member signs this share of their papers, for a stretch of
+    `tenure` papers. `first` is who was found by weighing every member, one at a time."""
+    rng = random.Random(seed)
+    joined = [rng.randrange(100_000) for _ in range(3000)]
+
+    def byline(paper):
+        present = (n for n, start in enumerate(joined) if (paper - start) % 100_000 < tenure)
+        return [f"T{paper // 100 % teams}M{n}" for n in present if rng.random() < share]
+
+    write_field(100_000, rng, byline)
+    named = suggest()
+    assert len(named) == 10 and named[0] == first, named
+
+
 test_large_collaboration()
+test_drawn_teams("T0M2810: main chain, 99%, p99700 (2025)", 2, teams=1, share=0.5, tenure=100_000)
+test_drawn_teams("T0M1767: main chain, 99%, p93300 (2023)", 3, teams=1, share=0.1, tenure=100_000)
+test_drawn_teams("T1M768: main chain, 99%, p96700 (2024)", 4, teams=2, share=0.9, tenure=50_000)
