@@ -51,9 +51,9 @@ spec fn ways_on_by(network: Network, node: Int, links: Int) -> Int {
 // are many more links than nodes, and a count can have thousands of digits.
 pub type Routes {
   pub readonly network: Network,
-  inward: List<Nat>,
-  onward: List<Nat>,
-  stretches: Stretches,
+  pub readonly inward: List<Nat>,  // By node, the ways to reach it from an earliest one.
+  pub readonly onward: List<Nat>,  // By node, the ways on from it to a latest one.
+  pub readonly stretches: Stretches,
 }
   claim @inward.size == @network.nodes.size, @onward.size == @network.nodes.size
   claim every node, ways in @inward { ways.value() == ways_in(@network, node) }
