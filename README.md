@@ -136,7 +136,8 @@ Only tested, mostly on generated fields against a slow model:
 - Splitting authors and the shortlist into names, refusing those that run together, and telling
   which names are one person.
 - Who the candidates are, their weights, that each school names its heaviest in turn until there are
-  N or no more, and that the order of the rows doesn't matter.
+  N or no more, and that the order of the rows doesn't matter. That includes the quicker count that
+  puts a large team's members in order.
 - The lists of those left out for a conflict and of authors on no paper. The wording of those lists
   and of the suggestions is tested only on examples.
 - That the report, the CSV and the SVG say what was worked out: counts, shares, hover text, each
@@ -152,6 +153,7 @@ Only tested, mostly on generated fields against a slow model:
 
 A field of 200,000 papers and 4 million citations took about 6 seconds and 330 MB.
 
-Ten reviewers from 100,000 papers and a million citations took 2 to 8 seconds in all. It can take a
-minute if the main chain itself has tens of thousands of papers, forks at nearly every one, and has
-thousands of people with several papers on it.
+Ten reviewers from 100,000 papers and a million citations took 1 to 11 seconds in all, and about 3
+where a team of 3,000 wrote one paper in a hundred. It can take many minutes if the main chain itself
+has tens of thousands of papers, forks at nearly every one, and has thousands of people with several
+papers on it. A run on such a chain of 100,000 papers was stopped after four.

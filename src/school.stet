@@ -2,10 +2,14 @@
 // An exact weight can take a pass over the whole field, so each candidate waits with an estimate
 // that's never too low, and is only weighed on reaching the front.
 import big { Nat }
+import ./hubs
 import ./names { Person }
 import ./roster { Roster }
 import ./routes { Routes }
 import ./survey { Survey }
+
+// Most schools weigh fewer candidates than this, and needn't look for a quicker way.
+const many_weighed = 16
 
 pub data Candidate {
   person: Person,
@@ -69,11 +73,52 @@ pub fn School.take_heaviest(edit self, routes: Routes, barred: Set<Person>) -> C
     var candidate = try @waiting.pop(is_ahead)
     if barred.has(candidate.person) { continue }
     if candidate.is_exact { return candidate }
+    is_new = not @counted.has(candidate.stops)
     candidate.weight =
       @counted.get_or_insert_by(candidate.stops, () => routes.through_any(candidate.stops))
     candidate.is_exact = true
     @waiting.push(candidate, is_ahead)
+
+    // Looking takes time too, so it's only done when the number weighed has doubled.
+    if is_new and @counted.size >= many_weighed and u64(@counted.size).count_ones() == 1 {
+      @sharpen_estimates(routes, barred)
+    }
   }
+}
+
+// A large team's members are each on nearly every route, so their estimates don't tell them apart.
+// Where it's quicker, this works out together the weights of all who could still be the heaviest.
+// Those become their estimates, so that only the first needs to be weighed.
+fn School.sharpen_estimates(edit self, routes: Routes, barred: Set<Person>) {
+  sets = rival_stops(@waiting.unordered(), barred)
+  if not hubs.is_worthwhile(routes, sets) { return }
+  var weights = Map<List<Size>, Nat>()
+  for at, weight in hubs.through_each(routes, sets) { weights[sets[at]] = weight }
+
+  var candidates = @waiting.into_list()
+  for edit candidate in candidates {
+    if weights.get(candidate.stops) is some(weight) { candidate.weight = weight }
+  }
+
+  @waiting = Heap.of(candidates, is_ahead)
+}
+
+// The different stops of those who are ahead of everyone whose weight is exact, unless barred.
+fn rival_stops(candidates: [Candidate], barred: Set<Person>) -> List<List<Size>> {
+  var leader: Size? = none
+  for at, candidate in candidates {
+    if not candidate.is_exact or barred.has(candidate.person) { continue }
+    if leader is some(best) and is_ahead(candidates[best], candidate) { continue }
+    leader = at
+  }
+
+  best = candidates[leader else panic("someone was just weighed")]
+  var found = Set<List<Size>>()
+  for candidate in candidates {
+    if is_ahead(candidate, best) and not barred.has(candidate.person) { found.add(candidate.stops) }
+  }
+
+  found.keys()
 }
 
 // Sets the weight to a number that the true one can't be above. A school's nodes lie on one route,

@@ -37,3 +37,44 @@ test "candidates come in the order of their true weights, whatever their estimat
     expect each.take_heaviest(found.routes, Set()) is none
   }
 }
+
+// A team writes every 25th paper, which the papers after it cite, and a member signs so many tenths
+// of those.
+fn team_field(seed: u64, tenths: Int) -> field.Field {
+  var rng = random.new(seed), papers = "id,year,authors\n", citations = "citing,cited\n"
+  members = List.filled_by(120, number => "M{number}")
+  for paper in 0..300 {
+    byline = if paper % 25 == 0 {
+      members.filter(_ => rng.below(10) < tenths)
+    } else {
+      ["N{rng.below(40)}"]
+    }
+
+    papers.add("{paper},{paper},{byline.join(";")}\n")
+    citations.add("{paper},{max(paper - 1, 0) / 25 * 25}\n")
+    for _ in 0..3 {
+      citations.add("{paper},{max(paper - 1 - rng.below(80), 0)}\n")
+    }
+  }
+
+  var supplied = field.read_papers(papers)
+  supplied.read_citations(citations)
+  supplied
+}
+
+test "a large team comes in the order of its true weights, whoever is barred" {
+  supplied = team_field(u64(each(0..4)), each(3, 5, 8))
+  found = Survey.of(supplied, none, survey.Settings { branches: 0, prominent: 20 })
+  var school = School.of(none, found, Roster.of(found.field), 0)
+  var expected = school.candidates()
+    .map(one => Candidate { ..one, weight: found.routes.through_any(one.stops), is_exact: true })
+  expected.sort_with(is_ahead)
+  barred =
+    Set.of(expected.filter(one => one.person.surname.ends_with("7")).map(one => copy one.person))
+  for candidate in expected {
+    if barred.has(candidate.person) { continue }
+    expect school.take_heaviest(found.routes, barred) == candidate
+  }
+
+  expect school.take_heaviest(found.routes, barred) is none
+}
