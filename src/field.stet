@@ -190,5 +190,6 @@ pub fn with_plain_i(text: Str) -> Text {
 }
 
 pub fn visible(text: Str) -> Text {
+  if not text.chars.any(unicode.is_default_ignorable) { return text }
   unicode.split_where(text, unicode.is_default_ignorable).join("")
 }
