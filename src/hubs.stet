@@ -14,12 +14,17 @@ type Ways = List<List<Nat>>
 // For each set, the number of routes that at least one of its nodes is on. Each set is in order
 // with no repeats, and each of its nodes is on some route.
 pub fn through_each(routes: Routes, sets: [List<Size>]) -> List<Nat> {
+  require every set in sets { set.is_sorted() }
+
   hubs = hubs_of(sets)
   end = hubs.size + 1
   all = count_ways(routes, hubs)
   direct = count_direct_ways(all)
   sets.map(set => {
     stops = set.map(node => Size(1 + hubs.partition_point(hub => hub < node)))
+
+    // The routes that miss the stops can be counted from the stops or from the other hubs. Either
+    // takes a product for each pair, so the fewer are used.
     missing = if 2 * stops.size <= hubs.size {
       avoiding(all, [0] + stops + [end])
     } else {
