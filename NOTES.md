@@ -1,10 +1,9 @@
 # Notes
 
 ## Open question
-Should the shortlist be able to override a conflict? Its ticket says that its people are suggested
-first, and doesn't mention rules 10 and 11, so those still hold. Someone on the shortlist is left
-out if they're an author, share a paper with one, or share a paper with someone already suggested
-from it. The report says who, and why. A covering letter may well propose the authors' own coauthor.
+Should "ET AL." in capitals be dropped from the printed name too? Rule 10 holds whatever its case, so
+"PARK ET AL." is the person Park. But "et al." is to be dropped "as now", so that name is printed
+whole, and "PARK, J., ET AL." is refused in the authors file for its two commas.
 
 ## Rules that must always hold
 1. A citation's count is exactly the number of routes that use it, however large that is.
