@@ -156,4 +156,4 @@ A field of 200,000 papers and 4 million citations took about 6 seconds and 330 M
 Ten reviewers from 100,000 papers and a million citations took 1 to 11 seconds in all, and about 3
 where a team of 3,000 wrote one paper in a hundred. It can take many minutes if the main chain itself
 has tens of thousands of papers, forks at nearly every one, and has thousands of people with several
-papers on it. A run on such a chain of 100,000 papers was stopped after four.
+papers on it. Such a chain of 100,000 papers took 12 minutes.
