@@ -1,14 +1,13 @@
 import ./model { Model }
-import ./samples { Sample }
+import ./samples { Sample, field_of, node_named, survey_of }
 
 test "each citation that was supplied has one row, with its listed count" (sample: Sample) {
-  settings = survey.Settings { branches: 0, prominent: 20 }
-  found = Survey.of(sample.field(), none, settings) catch _ { return }
+  found = survey_of(sample.field()) catch _ { return }
   listed = Model.of(found.routes.network)
   var expected = Set<Text>()
   for (cited, citing) in sample.supplied() {
     if cited == citing { continue }
-    (from, to) = (found.node_with(cited), found.node_with(citing))
+    (from, to) = (node_named(found, cited), node_named(found, citing))
     cells = if from == to { ",{found.name(to)}" } else { "{listed.along(from, to)}," }
     _ = expected.add("{citing},{cited},{cells}")
   }
@@ -16,15 +15,9 @@ test "each citation that was supplied has one row, with its listed count" (sampl
   expect write(found).lines()[1..].map(row => copy row).sorted() == expected.keys().sorted()
 }
 
-fn Survey.node_with(self, id: Str) -> Size {
-  @routes.network.nodes.find_where(node => node.papers.any(paper => @field.papers[paper].id == id))
-    else panic("every paper has a node")
-}
-
 // The rows that are written when the paper b cites one with this id, without the headings.
 fn rows_for(id: Str) -> List<List<Text>> {
-  supplied = samples.field_of("{id},1 b,2", "{id}>b")
-  found = Survey.of(supplied, none, survey.Settings { branches: 0, prominent: 20 })
+  found = survey_of(field_of("{id},1 b,2", "{id}>b"))
   copy csv.rows(write(found), ',')[1..]
 }
 

@@ -1,16 +1,13 @@
-import ./manuscript
-import ./samples { field_of }
+import ./samples { field_from_csv, field_of, survey_of }
 
 // The label of the main chain's last node.
 fn last_label(supplied: field.Field, references: Str) -> Label {
-  submitted = manuscript.read_references(references, supplied)
-  found = Survey.of(supplied, submitted, survey.Settings { branches: 0, prominent: 20 })
+  found = survey_of(supplied, references)
   Label.of(found, found.main.nodes[found.main.nodes.size - 1])
 }
 
 test "a paper's label has its authors and title, and a mark unless it's cited" {
-  var supplied = field.read_papers("id,year,authors,title\na,1,,\nb,2,Bell,A method")
-  supplied.read_citations("citing,cited\nb,a")
+  supplied = field_from_csv("id,year,authors,title\na,1,,\nb,2,Bell,A method", "citing,cited\nb,a")
   plain = Label {
     heading: "Bell",
     share: "100%",
@@ -34,8 +31,10 @@ test "a group's label accounts for every paper that's overlooked" {
 }
 
 test "a group's label gives authors and no titles" {
-  var supplied = field.read_papers("id,year,authors,title\na,1,,\nb,2,Bell,Fog\nc,2,Cruz,Mist")
-  supplied.read_citations("citing,cited\nb,a\nb,c\nc,b")
+  supplied = field_from_csv(
+    "id,year,authors,title\na,1,,\nb,2,Bell,Fog\nc,2,Cruz,Mist",
+    "citing,cited\nb,a\nb,c\nc,b",
+  )
   expect last_label(supplied, "b").notes.map(note => copy note.text)
     == ["Circle of 2 papers, 2", "✗ Not cited: Cruz", "Bell"]
 }

@@ -1,10 +1,10 @@
 import ./field
-import ./samples { Sample, diamonds, field_of }
+import ./samples { Sample, diamonds, field_of, survey_of }
 
 type BranchCount = Int where 0 <= it <= 6
 
 fn places(supplied: field.Field) -> Text {
-  found = Survey.of(supplied, none, survey.Settings { branches: 9, prominent: 20 })
+  found = survey_of(supplied, branches: 9)
   stops = Layout.of(found).stops
   stops.map((node, stop) => "{found.name(node)}@{stop.row},{stop.lane}").join(" ")
 }
@@ -23,13 +23,7 @@ test "the main chain is straight, and each paper has its own place in its year" 
   sample: Sample,
   count: BranchCount,
 ) {
-  found = Survey.of(sample.field(), none, survey.Settings {
-    branches: count,
-    prominent: 20,
-  }) catch survey.NoRoutes(_) {
-    return
-  }
-
+  found = survey_of(sample.field(), branches: count) catch survey.NoRoutes(_) { return }
   layout = Layout.of(found)
   expect layout.years.is_sorted()
   expect found.prominent().all(node => layout.stops.has(node))
@@ -45,13 +39,7 @@ test "each link is a citation, and passes no stop of another line" (
   sample: Sample,
   count: BranchCount,
 ) {
-  found = Survey.of(sample.field(), none, survey.Settings {
-    branches: count,
-    prominent: 20,
-  }) catch survey.NoRoutes(_) {
-    return
-  }
-
+  found = survey_of(sample.field(), branches: count) catch survey.NoRoutes(_) { return }
   layout = Layout.of(found)
   expect layout.links.size
     == found.main.nodes.size - 1 + found.branches.sum(branch => branch.chain().nodes.size - 1)

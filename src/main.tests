@@ -2,6 +2,7 @@
 import file_details
 import random
 import server/scenarios { CommandResult, check_all_or_nothing, read_file, run_command, write_file }
+import ./samples { survey_of }
 
 const papers = """
   id,year,authors,title
@@ -283,7 +284,7 @@ test "damaged papers are either refused or drawn, with no panic" (position: u8, 
   at = Int(position) % papers.size
   var supplied = field.read_papers("{papers[..at]}{damage}{papers[at + 1..]}") catch _ { return }
   supplied.read_citations(citations) catch _ { return }
-  found = Survey.of(supplied, none, survey.Settings { branches: 5, prominent: 20 })
+  found = survey_of(supplied, branches: 5)
   expect report.write(found).contains("4 citations, 2 routes")
   expect picture.draw(found, damage).ends_with("</svg>\n")
 }

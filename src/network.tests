@@ -1,8 +1,4 @@
-import ./samples { Sample, field_of, paper_count }
-
-fn Network.node_with(self, paper: Size) -> Size {
-  @nodes.find_where(node => node.papers.has(paper)) else panic("every paper has a node")
-}
+import ./samples { Sample, field_of, node_with, paper_count }
 
 test "a circle is one node, and its citations of one paper are one link" {
   network = Network.of(field_of("a,1 b,2 c,2 d,3 e,4", "a>b>c>d>b a>c c>e d>e"))
@@ -30,7 +26,7 @@ test "two papers share a node exactly when each leads to the other" (sample: Sam
   expect network.nodes.sum(node => node.papers.size) == paper_count
   for a in 0..paper_count {
     for b in 0..paper_count {
-      expect (network.node_with(a) == network.node_with(b)) == (leads[a][b] and leads[b][a])
+      expect (node_with(network, a) == node_with(network, b)) == (leads[a][b] and leads[b][a])
     }
   }
 }

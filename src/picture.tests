@@ -1,15 +1,15 @@
 import html
-import ./field
-import ./manuscript
 import ./model { Model }
-import ./samples { PaperNumber, Sample, Wordiness, paper_count }
+import ./samples {
+  PaperNumber, Sample, Wordiness, diamonds, field_from_csv, field_of, node_named, paper_count,
+  survey_of,
+}
 import ./seen { Area, look_at }
 
+fn list_of(references: [PaperNumber]) -> Text { references.map(n => "p{n}").join("\n") }
+
 test "the SVG shows what the survey found" (sample: Sample, references: List<PaperNumber>) {
-  supplied = sample.field()
-  submitted = manuscript.read_references(references.map(n => "p{n}").join("\n"), supplied)
-  settings = survey.Settings { branches: each(0, 5), prominent: 20 }
-  found = Survey.of(supplied, submitted, settings) catch _ { return }
+  found = survey_of(sample.field(), list_of(references), branches: each(0, 5)) catch _ { return }
   shown = look_at(draw(found, ""))
   main_x = shown.stops[0].center.x
   var nodes_at = Map<seen.Point, Size>()
@@ -78,10 +78,15 @@ test "no paper covers another or leaves its row, and no line crosses a label" (
   references: List<PaperNumber>,
   branch_count: PaperNumber,
 ) {
-  supplied = sample.field(wordiness)
-  submitted = manuscript.read_references(references.map(n => "p{n}").join("\n"), supplied)
-  settings = survey.Settings { branches: branch_count, prominent: 1 }
-  found = Survey.of(supplied, submitted, settings) catch _ { return }
+  found = survey_of(
+    sample.field(wordiness),
+    list_of(references),
+    branches: branch_count,
+    prominent: 1,
+  ) catch _ {
+    return
+  }
+
   expect_nothing_covered(draw(found, ""))
 }
 
@@ -93,23 +98,18 @@ test "the tallest and widest labels cover nothing, side by side and one above an
   }
 
   supplied = sample.field([Wordiness.endless; paper_count])
-  settings = survey.Settings { branches: each(0, 5), prominent: 1 }
   expect_nothing_covered(
-    draw(Survey.of(supplied, manuscript.read_references("", supplied), settings), "")
+    draw(survey_of(supplied, references: "", branches: each(0, 5), prominent: 1), "")
   )
 }
 
-fn Survey.node_named(self, name: Str) -> Size {
-  @routes.network.by_rank().first_where(node => @name(node) == name) else panic("it's a node")
-}
-
 test "the picture's numbers are what listing the routes gives" (sample: Sample) {
-  settings = survey.Settings { branches: 3, prominent: 20 }
-  found = Survey.of(sample.field(), none, settings) catch _ { return }
+  found = survey_of(sample.field(), branches: 3) catch _ { return }
   listed = Model.of(found.routes.network)
   shown = look_at(draw(found, ""))
   for stop in shown.stops {
-    node = found.node_named(stop.name())
+    node = node_named(found, stop.name())
+    expect stop.name() == found.name(node)
     years = found.node(node).papers.map(paper => found.field.papers[paper].year).sorted()
     (first, last) = (years[0], years[years.size - 1])
     span = if first == last { "{first}" } else { "{first}–{last}" }
@@ -132,7 +132,7 @@ test "the picture's numbers are what listing the routes gives" (sample: Sample) 
   for link in shown.links {
     cited = shown.stop_at(link.points[0]).name()
     citing = shown.stop_at(link.points[link.points.size - 1]).name()
-    count = listed.along(found.node_named(cited), found.node_named(citing))
+    count = listed.along(node_named(found, cited), node_named(found, citing))
     expect link.tip == "{citing} cites {cited}: {count.with_noun("route", "routes")}"
     thicknesses.push((count, link.thickness))
   }
@@ -144,23 +144,21 @@ test "the picture's numbers are what listing the routes gives" (sample: Sample) 
 }
 
 test "a line with twice the routes is thicker" {
-  supplied = samples.field_of("a,1 b,2 c,3 d,3", "a>b>c b>d")
-  found = Survey.of(supplied, none, survey.Settings { branches: 0, prominent: 100 })
+  found = survey_of(field_of("a,1 b,2 c,3 d,3", "a>b>c b>d"), prominent: 100)
   links = look_at(draw(found, "")).links.sorted_by(link => link.thickness)
   expect links.map(link => copy link.tip) == ["c cites b: 1 route", "b cites a: 2 routes"]
   expect links[0].thickness < links[1].thickness
 }
 
 test "the main chain is numbered in its own order, though its years run backward" {
-  supplied = samples.field_of("a,3 b,2 c,1", "a>b>c")
-  found = Survey.of(supplied, none, survey.Settings { branches: 0, prominent: 20 })
+  found = survey_of(field_of("a,3 b,2 c,1", "a>b>c"))
   stops = look_at(draw(found, "")).stops.sorted_by(stop => stop.center.y)
   expect stops.map(stop => "{stop.name()}{stop.badge}") == ["c3", "b2", "a1"]
 }
 
 test "a branch is numbered in its own order, though its years run backward" {
-  supplied = samples.field_of("a,1 b,2 c,3 d,4 e,5 x,4 y,2", "a>b>c>d>e a>x>y>e")
-  found = Survey.of(supplied, none, survey.Settings { branches: 1, prominent: 20 })
+  supplied = field_of("a,1 b,2 c,3 d,4 e,5 x,4 y,2", "a>b>c>d>e a>x>y>e")
+  found = survey_of(supplied, branches: 1)
   stops = look_at(draw(found, "")).stops.filter(stop => stop.badge.starts_with("A"))
   expect stops.sorted_by(stop => stop.center.y).map(stop => "{stop.name()} {stop.badge}")
     == ["y A2", "x A1"]
@@ -173,8 +171,7 @@ fn read_badge(badge: Str) -> (Text, Int?) {
 }
 
 test "the badges tell which paper cites which, where the lines alone can't" (sample: Sample) {
-  settings = survey.Settings { branches: 9, prominent: 20 }
-  found = Survey.of(sample.field(), none, settings) catch _ { return }
+  found = survey_of(sample.field(), branches: 9) catch _ { return }
   shown = look_at(draw(found, ""))
   for stop in shown.stops {
     // A line that runs through a stop looks as if it stopped there.
@@ -187,14 +184,14 @@ test "the badges tell which paper cites which, where the lines alone can't" (sam
     if number is some(place) and place > 1 {
       before = shown.stops.filter(other => other.badge == "{letters}{place - 1}")
       expect before.size == 1
-      expect found.node(found.node_named(stop.name())).earlier
-        .has(found.node_named(before[0].name()))
+      expect found.node(node_named(found, stop.name())).earlier
+        .has(node_named(found, before[0].name()))
     }
   }
 }
 
 test "hover text gives a count in full, beyond 128 bits" {
-  found = Survey.of(samples.diamonds(130), none, survey.Settings { branches: 0, prominent: 100 })
+  found = survey_of(diamonds(130), prominent: 100)
   shown = look_at(draw(found, ""))
   half = "680,564,733,841,876,926,926,749,214,863,536,422,912 routes"  // 2 to the power of 129
   expect shown.links.any(link => link.tip == "a0 cites m0: {half}")
@@ -202,17 +199,15 @@ test "hover text gives a count in full, beyond 128 bits" {
 }
 
 test "markup and control codes in a paper's details stay text" {
-  var supplied = field.read_papers("id,year,title\n</title>,1,<script>&\u{1}\nb,2,")
-  supplied.read_citations("citing,cited\nb,</title>")
-  svg = draw(Survey.of(supplied, none, survey.Settings { branches: 0, prominent: 20 }), "")
+  supplied =
+    field_from_csv("id,year,title\n</title>,1,<script>&\u{1}\nb,2,", "citing,cited\nb,</title>")
+  svg = draw(survey_of(supplied), "")
   expect svg.contains("&lt;script&gt;&amp;\u{fffd}") and not svg.contains("<script")
   expect look_at(svg).stops[0].name() == "</title>"
 }
 
 test "the legend explains the lines and the marks" {
-  supplied = samples.diamonds(2)
-  submitted = manuscript.read_references("m0\nm1\nelse", supplied)
-  svg = draw(Survey.of(supplied, submitted, survey.Settings { branches: 1, prominent: 20 }), "Fog")
+  svg = draw(survey_of(diamonds(2), references: "m0\nm1\nelse", branches: 1), "Fog")
   texts = html.tokens(svg).filter_map(token => if token is :text(text) { copy text } else { none })
   expect texts.has(
     each(
@@ -228,8 +223,6 @@ test "the legend explains the lines and the marks" {
 }
 
 test "the legend counts each paper of a group" {
-  supplied = samples.field_of("a,1 b,2 c,2 d,2", "a>b>c>d>b")
-  submitted = manuscript.read_references("a\nb", supplied)
-  svg = draw(Survey.of(supplied, submitted, survey.Settings { branches: 0, prominent: 20 }), "")
+  svg = draw(survey_of(field_of("a,1 b,2 c,2 d,2", "a>b>c>d>b"), references: "a\nb"), "")
   expect svg.contains("Main chain, 4 papers") and svg.contains("cite 2 prominent papers")
 }

@@ -1,8 +1,7 @@
 import random
 import ./field { Field }
-import ./manuscript
 import ./model { Model }
-import ./samples { PaperNumber, Sample, SampleYear, paper_count }
+import ./samples { PaperNumber, Sample, SampleYear, field_of, paper_count, survey_of }
 
 // The words of each line that's under this heading.
 fn rows_under(report: Str, heading: Str) -> List<Text> {
@@ -16,8 +15,7 @@ fn listed_share(listed: Model, node: Size) -> Text {
 }
 
 test "each chain's counts, shares and total are what listing the routes gives" (sample: Sample) {
-  settings = survey.Settings { branches: 2, prominent: 20 }
-  found = Survey.of(sample.field(), none, settings) catch _ { return }
+  found = survey_of(sample.field(), branches: 2) catch _ { return }
   listed = Model.of(found.routes.network)
   report = write(found)
   expect report.lines()[0].ends_with(", {listed.routes.size.with_noun("route", "routes")}")
@@ -45,9 +43,8 @@ test "just the prominent papers that aren't cited are printed" (
   percent: survey.Percent,
 ) {
   supplied = sample.field()
-  submitted = manuscript.read_references(references.map(n => " P{n}").join("\n"), supplied)
-  settings = survey.Settings { branches: 0, prominent: percent }
-  found = Survey.of(supplied, submitted, settings) catch _ { return }
+  cited = references.map(n => " P{n}").join("\n")
+  found = survey_of(supplied, cited, prominent: percent) catch _ { return }
   listed = Model.of(found.routes.network)
   var expected = List<Text>()
   for at, node in found.routes.network.nodes {
@@ -66,15 +63,15 @@ test "just the prominent papers that aren't cited are printed" (
 }
 
 test "each group is numbered by its first paper, and has all its papers listed" {
-  supplied = samples.field_of("a,1 b,2 c,3 d,4 e,5 f,6", "b>c>b c>a>d>e>a e>f")
-  report = write(Survey.of(supplied, none, survey.Settings { branches: 0, prominent: 20 }))
+  supplied = field_of("a,1 b,2 c,3 d,4 e,5 f,6", "b>c>b c>a>d>e>a e>f")
+  report = write(survey_of(supplied))
   expect rows_under(report, "Group 1: 3 papers") == ["1 a", "4 d", "5 e"]
   expect rows_under(report, "Group 2: 2 papers") == ["2 b", "3 c"]
 }
 
 // The lines under the count of citations of later papers.
 fn named_citations(supplied: Field) -> List<Text> {
-  report = write(Survey.of(supplied, none, survey.Settings { branches: 0, prominent: 20 }))
+  report = write(survey_of(supplied))
   summary = report.cut_text("\n\n").0.lines()
   if summary.size == 1 { [] } else { summary[2..].map(row => copy row) }
 }
@@ -101,8 +98,8 @@ test "the ten widest citations of later papers are named, whatever the order of 
   rows = pairs.map(((citing, cited)) => "p{cited}>p{citing}")
 
   // With x and y, there's a route even if all the others are one group.
-  supplied = samples.field_of("{papers.join(" ")} x,1 y,2", "{rows.join(" ")} x>y")
-  found = Survey.of(supplied, none, survey.Settings { branches: 0, prominent: 20 })
+  supplied = field_of("{papers.join(" ")} x,1 y,2", "{rows.join(" ")} x>y")
+  found = survey_of(supplied)
   later = pairs
     .filter(((a, b)) => years[a] < years[b])
     .sorted_by(((a, b)) => (years[a] - years[b], years[a], a, b))
@@ -126,23 +123,22 @@ test "the rest are counted only if there are more than ten" {
     each((10, "  a (0) cites b1 (1)"), (11, "  and 1 more"), (1190, "  and 1,180 more"))
   papers = List.filled_by(count, at => "b{at + 1},{at + 1}").join(" ")
   routes = List.filled_by(count, at => "b{at + 1}>a").join(" ")
-  named = named_citations(samples.field_of("a,0 {papers}", routes))
+  named = named_citations(field_of("a,0 {papers}", routes))
   expect named.size == min(count, 11)
   expect named.last() == last
 }
 
 test "a citation from one group to another is within neither" {
-  expect named_citations(samples.field_of("a,1 b,1 c,2 d,2", "a>b>a c>d>c c>a"))
-    == ["  a (1) cites c (2)"]
+  expect named_citations(field_of("a,1 b,1 c,2 d,2", "a>b>a c>d>c c>a")) == ["  a (1) cites c (2)"]
 }
 
 test "gaps are compared exactly, however far apart the years are" {
   (low, high) = (Int.min_value(), Int.max_value())
-  expect named_citations(samples.field_of("a,{low} b,0 c,{high}", "c>b>a c>a"))
+  expect named_citations(field_of("a,{low} b,0 c,{high}", "c>b>a c>a"))
     == ["  a ({low}) cites c ({high})", "  a ({low}) cites b (0)", "  b (0) cites c ({high})"]
 }
 
 test "an id's control codes don't reach the terminal where its citation is named" {
-  expect named_citations(samples.field_of("a\u{1b}[2J,1 b,2", "b>a\u{1b}[2J"))
+  expect named_citations(field_of("a\u{1b}[2J,1 b,2", "b>a\u{1b}[2J"))
     == ["  a\u{fffd}[2J (1) cites b (2)"]
 }

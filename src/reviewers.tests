@@ -1,7 +1,6 @@
 import random
-import ./field
 import ./model { Model }
-import ./samples { Sample, paper_count }
+import ./samples { Sample, field_from_csv, field_of, node_named, paper_count, survey_of }
 
 // A few people, in the order that settles ties, each with two spellings.
 table Writer | plain: Str | loud: Str {
@@ -56,9 +55,9 @@ fn Case.survey(self, seed: u64) -> Survey? {
   var citations = @sample.supplied().map(((cited, citing)) => "{cited},{citing}")
   rng.shuffle(edit papers)
   rng.shuffle(edit citations)
-  var supplied = field.read_papers("id,year,authors\n{papers.join("\n")}")
-  supplied.read_citations("cited,citing\n{citations.join("\n")}")
-  Survey.of(supplied, none, survey.Settings { branches: @branches, prominent: 20 }) catch _ { none }
+  supplied =
+    field_from_csv("id,year,authors\n{papers.join("\n")}", "cited,citing\n{citations.join("\n")}")
+  survey_of(supplied, branches: @branches) catch _ { none }
 }
 
 fn Case.request(self) -> Request {
@@ -87,17 +86,13 @@ fn position(found: Survey, number: Int) -> Size {
   found.field.find("p{number}") else panic("listed")
 }
 
-fn node_of(found: Survey, number: Int) -> Size {
-  found.routes.network.node_of[position(found, number)]
-}
-
 // The writer's papers in this school, or none if the writer isn't active.
 fn Case.school_papers(self, found: Survey, turn: Int, writer: Writer) -> List<Int> {
   since = @since else (@sample.years.max() else panic("there are papers")) - 9
   if not @papers_of(writer).any(number => @sample.years[number] >= since) { return [] }
   shown = [copy found.main.nodes] + found.branches.map(branch => branch.chain().nodes)
   @papers_of(writer)
-    .filter(number => shown.find_where(nodes => nodes.has(node_of(found, number))) == turn)
+    .filter(number => shown.find_where(nodes => nodes.has(node_named(found, "p{number}"))) == turn)
 }
 
 // Those who are suggested from the shortlist.
@@ -130,7 +125,9 @@ fn Case.slow_choice(self, found: Survey) -> List<(Writer, Int, Int, Int)> {
         papers = @school_papers(found, turn, writer)
         last = papers.last() else continue
         if avoided.has(writer) or @last_shared(writer, avoided) is not none { continue }
-        free.push((writer, turn, listed.through_any(papers.map(n => node_of(found, n))), last))
+        free.push(
+          (writer, turn, listed.through_any(papers.map(n => node_named(found, "p{n}"))), last)
+        )
       }
 
       best = free.min_by(each => (-each.2, -@last_year(each.0), Int(each.0))) else continue
@@ -201,8 +198,8 @@ test "each candidate with a conflict, and each person passed over on the shortli
 
 test "the default year is exact, however early the papers are" {
   low = Int.min_value()
-  supplied = samples.field_of("a,{low} b,{low + 1}", "a>b")
-  found = Survey.of(supplied, none, survey.Settings { branches: 0, prominent: 20 })
+  supplied = field_of("a,{low} b,{low + 1}", "a>b")
+  found = survey_of(supplied)
   expect suggest(found, Request { count: 1, authors: [], active_since: none }).active_since
     == i128(low) - 8
 }

@@ -1,5 +1,8 @@
-// Fields for the other tests to work on.
+// Fields and surveys for the other tests to work on.
 import ./field { Field }
+import ./manuscript
+import ./network { Network }
+import ./survey { Percent, Settings, Survey }
 
 // Few papers and fewer years, so that circles, ties and citations of later papers are common.
 pub const paper_count = 9
@@ -49,9 +52,35 @@ fn with_routes(papers_csv: Str, routes: Str) -> Field {
     for at in 1..ids.size { citations.add("{ids[at - 1]},{ids[at]}\n") }
   }
 
-  var result = field.read_papers(papers_csv)
-  result.read_citations(citations)
-  result
+  field_from_csv(papers_csv, citations)
+}
+
+pub fn field_from_csv(papers: Str, citations: Str) -> Field {
+  var supplied = field.read_papers(papers)
+  supplied.read_citations(citations)
+  supplied
+}
+
+// There's a manuscript only if its references are given. Fails if the field has no routes.
+pub fn survey_of(
+  supplied: Field,
+  references: Str? = none,
+  branches: Size = 0,
+  prominent: Percent = 20,
+) -> Survey {
+  submitted = references.map(text => manuscript.read_references(text, supplied))
+  Survey.of(supplied, submitted, Settings { branches, prominent })
+}
+
+// This searches the nodes, so that no test has to trust `node_of`.
+pub fn node_with(network: Network, paper: Size) -> Size {
+  network.nodes.find_where(node => node.papers.has(paper)) else panic("every paper has a node")
+}
+
+// Takes a paper's id, or a group's label.
+pub fn node_named(found: Survey, name: Str) -> Size {
+  if found.field.find(name) is some(paper) { return node_with(found.routes.network, paper) }
+  found.groups.keys().first_where(node => found.name(node) == name) else panic("it's a group")
 }
 
 // Returns a row of diamonds, each of which doubles the number of routes.

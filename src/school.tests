@@ -1,6 +1,7 @@
 import random
 import ./field
 import ./model { Model }
+import ./samples { field_from_csv, survey_of }
 
 const paper_count = 16
 
@@ -15,13 +16,11 @@ fn long_field(seed: u64) -> field.Field {
     }
   }
 
-  var supplied = field.read_papers(papers)
-  supplied.read_citations(citations)
-  supplied
+  field_from_csv(papers, citations)
 }
 
 test "candidates come in the order of their true weights, whatever their estimates" (seed: u64) {
-  found = Survey.of(long_field(seed), none, survey.Settings { branches: 2, prominent: 20 })
+  found = survey_of(long_field(seed), branches: 2)
   listed = Model.of(found.routes.network)
   var schools = all(found, Roster.of(found.field), 0)
   for edit each in schools {
@@ -57,14 +56,12 @@ fn team_field(seed: u64, tenths: Int) -> field.Field {
     }
   }
 
-  var supplied = field.read_papers(papers)
-  supplied.read_citations(citations)
-  supplied
+  field_from_csv(papers, citations)
 }
 
 test "a large team comes in the order of its true weights, whoever is barred" {
   supplied = team_field(u64(each(0..4)), each(3, 5, 8))
-  found = Survey.of(supplied, none, survey.Settings { branches: 0, prominent: 20 })
+  found = survey_of(supplied)
   var school = School.of(none, found, Roster.of(found.field), 0)
   var expected = school.candidates()
     .map(one => Candidate { ..one, weight: found.routes.through_any(one.stops), is_exact: true })

@@ -1,9 +1,8 @@
 import ./model { Model }
-import ./samples { PaperNumber, Sample, diamonds, field_of }
+import ./samples { PaperNumber, Sample, diamonds, field_of, survey_of }
 
 fn overlooked_ids(field: Field, references: Str?, prominent: Percent) -> List<Text> {
-  cited = references.map(text => manuscript.read_references(text, field))
-  survey = Survey.of(field, cited, Settings { branches: 0, prominent })
+  survey = survey_of(field, references, prominent: prominent)
   survey.omissions().map(paper => copy field.papers[paper].id).sorted()
 }
 
@@ -48,7 +47,7 @@ test "a branch's course gives the years of its ends, and says which of them meet
     "a>b>c>d>e>f>g>h a>r>s>e b>dies>out comes>in>g x>y",
   )
 
-  survey = Survey.of(field, none, Settings { branches: 9, prominent: 20 })
+  survey = survey_of(field, branches: 9)
   expect survey.branches.map(branch => survey.course(branch)).sorted()
     == ["leaves 1, rejoins 5", "leaves 2, ends 5", "runs apart from 1 to 2", "starts 2, joins 7"]
 }
