@@ -1,25 +1,25 @@
 #!/usr/bin/env python3
 """Runs the built program on large fields, and checks its counts against Python's integers."""
 import csv
-import os
 import random
 import re
-import subprocess
 from xml.etree import ElementTree
 
+from fields import ask_for_reviewers, run, write_field, write_lines
 
-def run(references):
-    """Runs the program on a field in which paper n cites references[n]. Returns the report."""
-    with open("papers.csv", "w") as papers, open("citations.csv", "w") as citations:
-        papers.write("id,year,title\n")
-        citations.write("citing,cited\n")
-        for paper, cited in enumerate(references):
-            papers.write(f"{paper},{1900 + 120 * paper // len(references)},<Fog> & mist\n")
-            citations.writelines(f"{paper},{other}\n" for other in cited)
-    with open("references.txt", "w") as manuscript:
-        manuscript.write("0\n")
-    options = "papers.csv citations.csv --references references.txt --svg a.svg --counts counts.csv"
-    report = subprocess.check_output([os.environ["PROGRAM"], *options.split()], encoding="utf-8")
+
+def citations(references):
+    """In each of these fields, paper n cites references[n]."""
+    return ((paper, other) for paper, cited in enumerate(references) for other in cited)
+
+
+def survey(references):
+    """Saves the picture and the counts, and returns the report."""
+    size = len(references)
+    papers = ((paper, 1900 + 120 * paper // size, "<Fog> & mist") for paper in range(size))
+    write_field(["id", "year", "title"], papers, citations(references))
+    write_lines("references.txt", [0])
+    report = run("--references references.txt --svg a.svg --counts counts.csv")
     ElementTree.parse("a.svg")  # This fails unless it's well-formed XML.
     return report
 
@@ -37,7 +37,7 @@ def test_dense_field(size):
     for paper in range(1, size):
         best[paper] = max(best[c] + ways_in[c] * ways_on[paper] for c in references[paper])
 
-    report = run(references)
+    report = survey(references)
     assert ways_on[0] > 10**100
     assert f" {ways_on[0]:,} routes\n" in report
     assert f"Main chain: total count {max(best):,}\n" in report
@@ -49,37 +49,28 @@ def test_dense_field(size):
 
 
 def test_long_chain(size):
-    report = run([[]] + [[paper] for paper in range(size)])
+    report = survey([[]] + [[paper] for paper in range(size)])
     assert f"Main chain: total count {size:,}\n" in report
 
 
 def test_large_circle(size):
-    report = run([[(paper + 1) % size] for paper in range(size)] + [[0]])
+    report = survey([[(paper + 1) % size] for paper in range(size)] + [[0]])
     assert f"Group 1: {size:,} papers that cite each other in a circle\n" in report
     named = report.split("\n\n")[0].splitlines()[2:]
     assert named[0] == "  833 (1900) cites 834 (1901), within Group 1"
     assert named[10:] == ["  and 109 more"]
 
 
-def ask_for_reviewers(references, bylines, options):
-    """Returns the report's sections, for a manuscript by the first paper's authors."""
-    with open("papers.csv", "w") as papers, open("citations.csv", "w") as citations:
-        papers.write("id,year,authors\n")
-        citations.write("citing,cited\n")
-        for paper, cited in enumerate(references):
-            papers.write(f"{paper},{paper},{' & '.join(bylines[paper])}\n")
-            citations.writelines(f"{paper},{other}\n" for other in cited)
-    with open("authors.txt", "w") as authors:
-        authors.write("\n".join(bylines[0]))
-    inputs = "papers.csv citations.csv --authors authors.txt"
-    command = [os.environ["PROGRAM"], *inputs.split(), *options.split()]
-    return subprocess.check_output(command, encoding="utf-8", timeout=30).split("\n\n")
+def write_authored_field(references, bylines):
+    papers = ((paper, paper, " & ".join(byline)) for paper, byline in enumerate(bylines))
+    write_field(["id", "year", "authors"], papers, citations(references))
 
 
 def suggest(references, bylines):
-    """Asks for ten reviewers, and checks the rules that must hold. Returns the main chain's papers,
-    and each reviewer's name, school and share."""
-    sections = ask_for_reviewers(references, bylines, "--reviewers 10 --active-since 0")
+    """Asks for ten reviewers for the first paper's authors, and checks the rules that must hold.
+    Returns the main chain's papers, and each reviewer's name, school and share."""
+    write_authored_field(references, bylines)
+    sections = ask_for_reviewers(bylines[0], "--reviewers 10 --active-since 0")
     chain = [int(row.split("%")[1].split()[0]) for row in sections[1].splitlines()[2:]]
     named = [re.match(r"  (.*): (.*), (.*)%", row).groups() for row in sections[-2].splitlines()[1:]]
     people = {name for name, _, _ in named}
@@ -133,8 +124,7 @@ def test_shortlist_of_everyone(size):
     """The shortlist has every name on every paper, so it holds every conflict and many repeats."""
     bylines = random_bylines(size, size // 3)
     listed = [name for byline in bylines for name in byline]
-    with open("shortlist.txt", "w") as shortlist:
-        shortlist.write("\n".join(listed))
+    write_lines("shortlist.txt", listed)
     coauthors = {}
     for byline in bylines:
         for name in byline:
@@ -145,8 +135,8 @@ def test_shortlist_of_everyone(size):
             expected.append(name)
             avoided.add(name)
 
-    references = [[]] + [[paper] for paper in range(size - 1)]
-    sections = ask_for_reviewers(references, bylines, f"--reviewers {size} --shortlist shortlist.txt")
+    write_authored_field([[]] + [[paper] for paper in range(size - 1)], bylines)
+    sections = ask_for_reviewers(bylines[0], f"--reviewers {size} --shortlist shortlist.txt")
     named, left_out = (re.findall(r"^  (.*?): ", section, re.M) for section in sections[-2:])
     assert named == expected
     assert sorted(named + left_out) == sorted(coauthors)

@@ -1,6 +1,5 @@
 #!/usr/bin/env python3
 """Has a browser measure the labels, since the other tests only know the program's own estimates."""
-import csv
 import html
 import json
 import os
@@ -9,6 +8,8 @@ import shutil
 import subprocess
 import sys
 import unicodedata
+
+from fields import run, write_field
 
 # Latin, Greek, Cyrillic, and common punctuation and signs.
 RANGES = ["!~", "¡¬", "®ž", "ΑΡ", "Σώ", "Ёџ", "–—", "‘”", "†•", "‰‰", "™™", "←↓", "∞∞", "≤≥"]
@@ -47,14 +48,10 @@ def skip(reason):
 
 def draw_chain(texts):
     """Draws one chain of papers, each with one of the texts as its authors and its title."""
-    with open("papers.csv", "w", encoding="utf-8", newline="") as papers:
-        rows = [(number, number, text, text) for number, text in enumerate(texts)]
-        csv.writer(papers).writerows([("id", "year", "authors", "title"), *rows])
-    with open("citations.csv", "w") as citations:
-        citations.write("citing,cited\n")
-        citations.writelines(f"{number},{number - 1}\n" for number in range(1, len(texts)))
-    command = [os.environ["PROGRAM"], "papers.csv", "citations.csv", "--svg", "a.svg"]
-    subprocess.run(command, check=True, stdout=subprocess.DEVNULL)
+    papers = ((number, number, text, text) for number, text in enumerate(texts))
+    citations = ((number, number - 1) for number in range(1, len(texts)))
+    write_field(["id", "year", "authors", "title"], papers, citations)
+    run("--svg a.svg")
     with open("a.svg", encoding="utf-8") as svg:
         return svg.read()
 

@@ -1,38 +1,33 @@
 #!/usr/bin/env python3
 """Asks the built program for reviewers in fields where large teams write some of the papers."""
-import os
 import random
-import subprocess
+
+from fields import ask_for_reviewers, write_field
 
 
-def write_field(size, rng, team_byline):
+def write_team_field(size, rng, team_byline):
     """One paper in a hundred is a team's, and every paper cites a recent one of those."""
-    with open("papers.csv", "w") as papers, open("citations.csv", "w") as citations:
-        papers.write("id,year,authors\n")
-        citations.write("citing,cited\n")
-        for paper in range(size):
-            names = [f"N{rng.randrange(33_000)}" for _ in range(3)]
-            if paper % 100 == 0:
-                names = team_byline(paper)
-            papers.write(f"p{paper},{1986 + paper // 2500},{'; '.join(names)}\n")
-            cited = [paper - 1 - int(rng.expovariate(1 / 10_000)) for _ in range(9)]
-            cited.append(((paper - 1) // 100 - int(rng.expovariate(1 / 5))) * 100)
-            citations.writelines(f"p{paper},p{other}\n" for other in cited if other >= 0)
+    papers, citations = [], []
+    for paper in range(size):
+        names = [f"N{rng.randrange(33_000)}" for _ in range(3)]
+        if paper % 100 == 0:
+            names = team_byline(paper)
+        papers.append((f"p{paper}", 1986 + paper // 2500, "; ".join(names)))
+        cited = [paper - 1 - int(rng.expovariate(1 / 10_000)) for _ in range(9)]
+        cited.append(((paper - 1) // 100 - int(rng.expovariate(1 / 5))) * 100)
+        citations.extend((f"p{paper}", f"p{other}") for other in cited if other >= 0)
+    write_field(["id", "year", "authors"], papers, citations)
 
 
 def suggest():
-    """Returns the lines of ten reviewers, which should take seconds."""
-    with open("authors.txt", "w") as authors:
-        authors.write("Young\n")
-    options = "papers.csv citations.csv --authors authors.txt --reviewers 10"
-    command = [os.environ["PROGRAM"], *options.split()]
-    report = subprocess.check_output(command, encoding="utf-8", timeout=30)
-    return [line.strip() for line in report.split("\n\n")[-2].splitlines()[1:]]
+    """Returns the lines of ten reviewers."""
+    sections = ask_for_reviewers(["Young"], "--reviewers 10")
+    return [line.strip() for line in sections[-2].splitlines()[1:]]
 
 
 def test_large_collaboration():
     rng = random.Random(1)
-    write_field(100_000, rng, lambda _: [f"M{n}" for n in range(3000) if rng.random() < 0.9])
+    write_team_field(100_000, rng, lambda _: [f"M{n}" for n in range(3000) if rng.random() < 0.9])
     assert suggest() == [
         "M529: main chain, 99%, p99100 (2025)",
         "N12316: Branch A, 17%, p1759 (1986)",
@@ -57,7 +52,7 @@ def test_drawn_teams(first, seed, teams, share, tenure):
         present = (n for n, start in enumerate(joined) if (paper - start) % 100_000 < tenure)
         return [f"T{paper // 100 % teams}M{n}" for n in present if rng.random() < share]
 
-    write_field(100_000, rng, byline)
+    write_team_field(100_000, rng, byline)
     named = suggest()
     assert len(named) == 10 and named[0] == first, named
 
