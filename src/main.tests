@@ -128,12 +128,21 @@ test "whatever fails, a picture is saved whole or not at all" with scenarios {
 }
 
 test "an input is never overwritten" with scenarios {
-  input = each("papers", "cites", "refs")
+  (input, options) = each(
+    ("papers", "--references refs"),
+    ("cites", "--references refs"),
+    ("refs", "--references refs"),
+    ("authors", "--authors authors --reviewers 2"),
+    ("short", "--authors authors --reviewers 2 --shortlist short"),
+  )
+
   output = each("--svg", "--counts")
   with_tool(() => {
     write_file("refs", "a")
+    write_file("authors", "Young\n")
+    write_file("short", "Abe, K.\n")
     before = read_file(input)
-    expect run_command("papers cites --references refs {output} ./{input}")
+    expect run_command("papers cites {options} {output} ./{input}")
       == refusal(2, "saving ./{input} would overwrite {input}")
     expect read_file(input) == before
   })
@@ -682,18 +691,15 @@ test "a name's control codes don't reach the terminal" with scenarios {
   })
 }
 
-test "a name with three commas is refused only with --reviewers, and nothing is saved"
+test "a paper's author with three commas is refused only with --reviewers, and nothing is saved"
     with scenarios {
-  command = "papers cites --authors authors --reviewers 2 --svg map --counts out"
   problem = `the name "Park, J., Lee, K." has three or more commas. Put ";" between names`
   with_tool(() => {
-    write_file("authors", "Ng\nPark, J., Lee, K.\n")
-    expect run_command(command) == refusal(1, "authors: line 2: {problem.replace("three", "two")}")
-
     write_file("papers", "id,year,authors\na,2020,Abe\nb,2021,\"Park, J., Lee, K., & Kim, S.\"\n")
     write_file("cites", "citing,cited\nb,a\n")
     write_file("authors", "Lee, K.\n")
-    expect run_command(command) == refusal(1, "papers: line 3: {problem}")
+    expect run_command("papers cites --authors authors --reviewers 2 --svg map --counts out")
+      == refusal(1, "papers: line 3: {problem}")
     expect read_file("map") is none and read_file("out") is none
     expect run_command("papers cites").exit_code == 0
   })
@@ -729,16 +735,6 @@ test "an option for reviewers is refused without those that it needs" with scena
     outcome = run_command("papers cites {options}")
     expect outcome.exit_code == 2 and outcome.stdout.is_empty()
     expect outcome.stderr.starts_with("mainline: {message}")
-  })
-}
-
-test "the authors file is never overwritten" with scenarios {
-  output = each("--svg", "--counts")
-  with_tool(() => {
-    write_file("authors", "Young\n")
-    expect run_command("papers cites --authors authors --reviewers 2 {output} ./authors")
-      == refusal(2, "saving ./authors would overwrite authors")
-    expect read_file("authors") == "Young\n"
   })
 }
 
@@ -918,7 +914,7 @@ test "a shortlist with no names changes nothing" with scenarios {
   })
 }
 
-test "a shortlist that's missing or has a name with three commas is refused, and nothing is saved"
+test "a shortlist that's missing or has a mistake, even beyond N, is refused, and nothing is saved"
     with scenarios {
   command = "papers cites --authors authors --reviewers {each(1, 3)} --svg map --shortlist"
   problem = `the name "Diaz, R., Egan, C." has two or more commas. Put ";" between names`
@@ -927,16 +923,6 @@ test "a shortlist that's missing or has a name with three commas is refused, and
     expect run_command("{command} absent") == refusal(2, "absent: no such file or folder")
     expect run_command("{command} short") == refusal(1, "short: line 2: {problem}")
     expect read_file("map") is none
-  })
-}
-
-test "the shortlist is never overwritten" with scenarios {
-  output = each("--svg", "--counts")
-  with_tool(() => {
-    write_small_field("Abe, K.\n")
-    command = "papers cites --authors authors --reviewers 2 --shortlist short {output} ./short"
-    expect run_command(command) == refusal(2, "saving ./short would overwrite short")
-    expect read_file("short") == "Abe, K.\n"
   })
 }
 
@@ -1022,6 +1008,7 @@ test "a second person on a line of the authors or the shortlist is refused, and 
     ("Young\t\nPark, J.\tKim\n", 2, `"Park, J. Kim" has a tab in it`),
     ("Park, J.\tLee, K.\n", 1, `"Park, J. Lee, K." has a tab in it`),
     ("Young, T., et al.\n\nPark, J. AND Kim\n", 3, `"Park, J. AND Kim" has "and" in it`),
+    ("Ng\nPark, J., Lee, K.\n", 2, `"Park, J., Lee, K." has two or more commas`),
     ("Park, J., Kim\n", 1, `"Park, J., Kim" has two or more commas`),
     ("Abe\nBell\n\"King, M., Jr.\"\n", 3, `"King, M., Jr." has two or more commas`),
   )
@@ -1030,9 +1017,10 @@ test "a second person on a line of the authors or the shortlist is refused, and 
     write_file("authors", "Young\n")
     write_file("short", "Abe\n")
     write_file(file, text)
-    expect run_command("papers cites --reviewers 1 --authors authors --shortlist short --svg map")
+    options = "--reviewers 1 --authors authors --shortlist short --svg map --counts out"
+    expect run_command("papers cites {options}")
       == refusal(1, "{file}: line {line}: the name {problem}. Put \";\" between names")
-    expect read_file("map") is none
+    expect read_file("map") is none and read_file("out") is none
   })
 }
 

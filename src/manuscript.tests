@@ -103,7 +103,7 @@ test "the authors are those on every line, with or without a spreadsheet's quote
     == ["Young, T.", "Ng", "park, J.", `O"Hara`, `"Lee`]
 }
 
-test "an author with three commas is reported with its line, however lines end" {
+test "a name with two or more commas is reported with its line, however lines end" {
   line = each("Park, J., Lee, K.", `"Park, J., Lee, K."`, `"Park, J.","Lee, K."`)
   expect read_authors(["Ng", "", line].join(each(LineEnd.all).text)) fails sheet.Mistake {
     line: 3,

@@ -42,7 +42,7 @@ test "people sort by surname, and then by letter with none first" {
     == ["Abe, Z.", "PARK", "Park, j.", "park, K.", "Park Lee", "Parker"]
 }
 
-test "a name with three commas is a mistake, on the first line that has one" {
+test "a paper's author with three commas is a mistake, on the first line that has one" {
   check_papers("id,authors\na,\",King, M., Jr., et al., & Lee, K.,\"")
   check_papers("id,year\na,1")
   expect check_papers(
