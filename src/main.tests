@@ -16,8 +16,10 @@ test "input that's wrong or missing is refused" with scenarios {
 }
 
 test "a field with no routes is refused" with scenarios {
+  (listed, rows) = each((papers, ""), ("id,year\na,1990\nb,1990\nc,1991\n", "a,b\nb,a\nc,c\n"))
   with_tool(() => {
-    write_file("cites", "citing,cited\n")
+    write_file("papers", listed)
+    write_file("cites", "citing,cited\n{rows}")
     expect run_command("papers cites")
       == refusal(1, "there are no routes, since no paper cites another outside its own circle")
   })

@@ -83,6 +83,15 @@ test "a Turkish name or id is the same in capitals" with scenarios {
   })
 }
 
+test "two papers can't share an id that differs only in the case of a Turkish i" with scenarios {
+  with_tool(() => {
+    write_file("papers", "id,year\nyılmaz02,2002\nb,2003\nYI\u{307}LMAZ02,2004\n")
+    write_file("cites", "citing,cited\nb,yılmaz02\n")
+    expect run_command("papers cites")
+      == refusal(1, "papers: line 4: the id \"YI\u{307}LMAZ02\" is also on line 2")
+  })
+}
+
 test "et al. is dropped with two spaces, a tab or a CR LF inside it" with scenarios {
   with_tool(() => {
     write_file(
@@ -115,6 +124,42 @@ test "et al. is dropped with two spaces, a tab or a CR LF inside it" with scenar
   })
 }
 
+test "ET AL. in capitals is printed whole, and et al needs its period" with scenarios {
+  with_tool(() => {
+    write_file(
+      "papers",
+      "id,year,authors\na,2020,Lee & PARK ET AL.\nb,2021,KIM ET AL.\nc,2022,\"Moss, A.\"\nd,2023,Wu et al\n",
+    )
+    write_file("cites", "citing,cited\nb,a\nc,b\nd,c\n")
+    write_file("authors", "Park\n\"Moss, A., et\r\nal.\"\nWu\n")
+    stdout = """
+      4 papers, 3 citations, 1 route
+
+      Main chain: total count 3
+        count  share  year  id  paper
+                100%  2020  a   Lee & PARK ET AL.
+            1   100%  2021  b   KIM ET AL.
+            1   100%  2022  c   Moss, A.
+            1   100%  2023  d   Wu et al
+
+      Suggested reviewers, active since 2014
+        Wu et al: main chain, 100%, d (2023)
+        KIM ET AL.: main chain, 100%, b (2021)
+        no more to suggest
+
+      Left out for a conflict
+        Lee: wrote a (2020) with an author
+        Moss, A.: an author
+        PARK ET AL.: an author
+
+      Authors that aren't among the papers
+        Wu
+
+      """
+    expect run_command("papers cites --reviewers 3 --authors authors") == CommandResult { stdout }
+  })
+}
+
 test "neither an author nor their coauthor is suggested, whatever the case and spacing of et al."
     with scenarios {
   others = "{each("et", "Et", "ET")}{each(" ", "  ", "\r\n")}{each("al.", "AL.")}"
@@ -125,6 +170,40 @@ test "neither an author nor their coauthor is suggested, whatever the case and s
     expect suggestions("--reviewers 3").starts_with(
       "Suggested reviewers, active since 1982\n  Kim: Branch A, 50%, b (1991)\n  no more to suggest\n"
     )
+  })
+}
+
+test "and separates names between tabs, but AND, a tab or a line break doesn't in the papers"
+    with scenarios {
+  with_tool(() => {
+    write_file(
+      "papers",
+      "id,year,authors\na,2020,\"Abe\tand\tBell\"\nb,2021,Cruz AND Diaz\nc,2022,\"Egan, C.\tFox, D.\"\nd,2023,\"Gill, E.\nHolt, F.\"\n",
+    )
+    write_file("cites", "citing,cited\nb,a\nc,b\nd,c\n")
+    write_file("authors", "Bell\tand\tGill, E.\n")
+    stdout = """
+      4 papers, 3 citations, 1 route
+
+      Main chain: total count 3
+        count  share  year  id  paper
+                100%  2020  a   Abe and Bell
+            1   100%  2021  b   Cruz AND Diaz
+            1   100%  2022  c   Egan, C. Fox, D.
+            1   100%  2023  d   Gill, E. Holt, F.
+
+      Suggested reviewers, active since 2014
+        Egan, C. Fox, D.: main chain, 100%, c (2022)
+        Cruz AND Diaz: main chain, 100%, b (2021)
+        no more to suggest
+
+      Left out for a conflict
+        Abe: wrote a (2020) with an author
+        Bell: an author
+        Gill, E. Holt, F.: an author
+
+      """
+    expect run_command("papers cites --reviewers 4 --authors authors") == CommandResult { stdout }
   })
 }
 
@@ -181,6 +260,27 @@ test "a second person on a line of the authors or the shortlist is refused, and 
     expect run_command("papers cites {options}")
       == refusal(1, "{file}: line {line}: the name {problem}. Put \";\" between names")
     expect read_file("map") is none and read_file("out") is none
+  })
+}
+
+test "a comma before ET AL. counts as one of a listed name's" with scenarios {
+  with_tool(() => {
+    write_file("papers", "id,year,authors\na,2020,Abe\nb,2021,Bell\nc,2022,Cruz\nd,2023,Diaz\n")
+    write_file("cites", "citing,cited\nb,a\nc,b\nd,c\n")
+    write_file("authors", "Abe et\n\nal.\nPARK, J., ET AL.\n")
+    expect run_command("papers cites --reviewers 3 --authors authors") == refusal(
+      1,
+      `authors: line 4: the name "PARK, J., ET AL." has two or more commas. Put ";" between names`,
+    )
+  })
+}
+
+test "a mistake in a paper's id or year is reported before one in any name" with scenarios {
+  with_tool(() => {
+    write_file("papers", "id,year,authors\na,1990,\"A, B, C, D\"\nb,soon,Bell\n")
+    write_file("authors", "Young\n")
+    expect run_command("papers cites --authors authors --reviewers 1")
+      == refusal(1, `papers: line 3: the year "soon" isn't a whole number`)
   })
 }
 

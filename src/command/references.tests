@@ -21,6 +21,35 @@ test "the report ends with what the manuscript leaves out" with scenarios {
   })
 }
 
+test "a paper is prominent at just the given share, and an unknown reference is listed once"
+    with scenarios {
+  with_tool(() => {
+    write_file("papers", "id,year\na,1990\nm,1992\nc,1993\nb,1993\nn,1994\ny,1995\nz,1996\n")
+    write_file("cites", "citing,cited\nm,a\nn,m\nz,n\nz,m\nc,a\nz,c\ny,c\nb,a\nz,b\n")
+    write_file("refs", "\u{feff}A\rm\u{200b}\r\rother01\rOTHER01\r z \r")
+    stdout = """
+      7 papers, 9 citations, 5 routes
+
+      Main chain: total count 4
+        count  share  year  id  paper
+                100%  1990  a
+            2    40%  1992  m
+            1    20%  1994  n
+            1    80%  1996  z
+
+      Prominent papers that the manuscript doesn't cite
+        40%  1993  c
+        20%  1994  n
+
+      References that aren't among the papers
+        other01
+
+      """
+    expect run_command("papers cites --references refs --prominent 40 --branches 0")
+      == CommandResult { stdout }
+  })
+}
+
 test "a cited paper isn't marked for something unseen in the references" with scenarios {
   references = each(
     "a\rb\rc\rd\r",                // As some Mac programs end lines.

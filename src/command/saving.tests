@@ -27,6 +27,24 @@ test "every citation's count is saved" with scenarios {
   })
 }
 
+test "citations that a group merges each show their shared count" with scenarios {
+  with_tool(() => {
+    write_file("papers", "id,year\na,1990\ng1,1992\ng2,1992\ny,1995\nz,1996\n")
+    write_file("cites", "citing,cited\nz,g1\ny,g2\ng2,g1\ng1,g2\ng2,a\ng1,a\nG1,A\nz,z\n")
+    stdout = """
+      citing,cited,routes,within
+      g1,a,2,
+      g1,g2,,Group 1
+      g2,a,2,
+      g2,g1,,Group 1
+      y,g2,1,
+      z,g1,1,
+
+      """
+    expect run_command("papers cites --counts /dev/stdout") == CommandResult { stdout }
+  })
+}
+
 test "whatever fails, a picture is saved whole or not at all" with scenarios {
   with_tool(() => check_all_or_nothing("papers cites --svg map"))
 }

@@ -1,5 +1,5 @@
 // The reviewers who come from the editor's shortlist.
-import server/scenarios { read_file, run_command, write_file }
+import server/scenarios { CommandResult, read_file, run_command, write_file }
 import ./scene { refusal, suggestions, with_tool, write_fog_field }
 
 // Shaw is the manuscript's author, and wrote with Moss. Park wrote with Lee.
@@ -155,6 +155,46 @@ test "someone who is left out of the shortlist keeps nobody else out" with scena
 
       """
     expect suggestions("--reviewers 2 --shortlist short") == ending
+  })
+}
+
+test "someone left out of the shortlist is spelled as in the papers, if they're on one"
+    with scenarios {
+  with_tool(() => {
+    write_file(
+      "papers",
+      "id,year,authors\na,2020,Moss; Shaw\nb,2021,Abe; Bell\nc,2022,Bell; Cruz\nd,2023,Diaz\n",
+    )
+    write_file("cites", "citing,cited\nb,a\nc,b\nd,c\n")
+    write_file("authors", "Shaw\nYoung, T.\n")
+    write_file("short", "moss\nYOUNG, Tom\nAbe\nbell\nCruz\n")
+    stdout = """
+      4 papers, 3 citations, 1 route
+
+      Main chain: total count 3
+        count  share  year  id  paper
+                100%  2020  a   Moss; Shaw
+            1   100%  2021  b   Abe; Bell
+            1   100%  2022  c   Bell; Cruz
+            1   100%  2023  d   Diaz
+
+      Suggested reviewers, active since 2014
+        Abe: shortlist, b (2021)
+        Cruz: shortlist, c (2022)
+        Diaz: main chain, 100%, d (2023)
+
+      Left out for a conflict
+        Bell: wrote c (2022) with Cruz, who is suggested
+        Moss: wrote a (2020) with an author
+        Shaw: an author
+        YOUNG, Tom: an author
+
+      Authors that aren't among the papers
+        Young, T.
+
+      """
+    expect run_command("papers cites --reviewers 3 --authors authors --shortlist short")
+      == CommandResult { stdout }
   })
 }
 
