@@ -1,5 +1,6 @@
 // The papers of a field and the citations among them, as the editor supplied them.
 import unicode
+import ./matching
 import ./sheet { Mistake }
 
 pub data Paper { id: Text, year: Int, authors: Text = "", title: Text = "" }
@@ -59,16 +60,16 @@ pub fn read_papers(text: Str) -> Field {
   claim if succeeds {
     every at in 1..result.papers.size {
       (a, b) = (result.papers[at - 1], result.papers[at])
-      a.year < b.year or (a.year == b.year and id_key(a.id) <= id_key(b.id))
+      a.year < b.year or (a.year == b.year and matching.key(a.id) <= matching.key(b.id))
     }
   }
 
   var keyed = List<(Text, Paper)>(), lines = Map<Text, Int>()
   sheet.each_row(text, ["id", "year"], ["authors", "title"], row => {
-    invariant every entry in keyed { entry.0 == id_key(entry.1.id) }
+    invariant every entry in keyed { entry.0 == matching.key(entry.1.id) }
 
     paper = read_paper(row)
-    key = id_key(paper.id)
+    key = matching.key(paper.id)
     if lines.get(key) is some(first) {
       fail Mistake { line: row.line, message: "the id \"{paper.id}\" is also on line {first}" }
     }
@@ -92,7 +93,7 @@ pub fn read_papers(text: Str) -> Field {
 
 fn read_paper(row: sheet.Row) -> Paper {
   [id, year_text, authors, title] = row.cells else panic("four columns were asked for")
-  if id_key(id).is_empty() { fail Mistake { line: row.line, message: "the id is empty" } }
+  if matching.key(id).is_empty() { fail Mistake { line: row.line, message: "the id is empty" } }
   year = year_text.to_int()
     else fail Mistake { line: row.line, message: "the year \"{year_text}\" isn't a whole number" }
   Paper { id, year, authors, title }
@@ -163,33 +164,4 @@ pub fn Field.warning(self) -> Text? {
 }
 
 // Returns the position of the paper that has this id.
-pub fn Field.find(self, id: Str) -> Size? { @positions.get(id_key(id)) }
-
-// Ids are often DOIs, which different sources write in different cases. One that's pasted from a
-// web page may also hold characters that nobody can see.
-pub fn id_key(id: Str) -> Text {
-  if id.is_ascii() { return unicode.name_key(id) }
-  with_plain_i(unicode.name_key(visible(id)))
-}
-
-const dot_above = '\u{307}'
-
-// Turkish pairs İ with i and I with ı, and other languages pair I with i. So all four are one
-// letter, whose dot doesn't count, though its other accents do. Takes and returns text in NFC.
-pub fn with_plain_i(text: Str) -> Text {
-  if not text.chars.any(c => c is 'İ' | 'ı' or c == dot_above) { return text }
-  var plain = "", is_on_i = false
-  for c in unicode.nfd(text).chars {
-    if unicode.category(c) is not :nonspacing_mark { is_on_i = c is 'I' | 'i' | 'ı' }
-    if not (is_on_i and c == dot_above) {
-      plain.push_char(if c == 'ı' { 'i' } else { c })
-    }
-  }
-
-  unicode.nfc(plain)
-}
-
-pub fn visible(text: Str) -> Text {
-  if not text.chars.any(unicode.is_default_ignorable) { return text }
-  unicode.split_where(text, unicode.is_default_ignorable).join("")
-}
+pub fn Field.find(self, id: Str) -> Size? { @positions.get(matching.key(id)) }

@@ -74,12 +74,3 @@ test "ids are matched, sorted and found to be repeated by their small letters" (
   expect field.papers[place].id == first
   expect field.find(as_counted(left)) == place
 }
-
-test "every letter is the same in capitals, in small letters and with its accents apart" {
-  for code in 0..0x2000 {
-    letter = "{Char.of(u32(code)) else panic("the surrogates come later")}"
-    for other in [unicode.upper(letter), unicode.lower(letter), unicode.nfd(letter)] {
-      expect id_key(other) == id_key(letter)
-    }
-  }
-}

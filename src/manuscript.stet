@@ -2,6 +2,7 @@
 import csv
 import unicode
 import ./field { Field }
+import ./matching
 import ./names { Name }
 
 pub data Manuscript {
@@ -14,7 +15,7 @@ pub fn read_references(text: Str, supplied: Field) -> Manuscript {
   var cited = Set<Size>(), outside = List<Text>(), seen = Set<Text>()
   for line in unicode.split_where(text.trim_prefix("\u{feff}"), ends_line) {
     id = unicode.trim(line)
-    key = field.id_key(id)
+    key = matching.key(id)
     if key.is_empty() or not seen.add(key) { continue }
 
     // The key has no unseen characters, which could stand outside the quotes.

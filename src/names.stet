@@ -1,9 +1,9 @@
 // Reads people's names from a paper's authors, or from a line that names the manuscript's.
 import unicode
-import ./field
+import ./matching
 import ./sheet { Mistake }
 
-// Both parts are keys, as an id's is. `letter` is empty if there's none, and so sorts first.
+// Both parts are keys for matching. `letter` is empty if there's none, and so sorts first.
 pub data Person { surname: Text, letter: Text }
 pub Person is Ordered
 
@@ -35,7 +35,7 @@ pub fn check_listed(people: Str, line: Int) {
 fn sign_of_several(name: Str) -> Text? {
   if name.has('\t') { return "a tab in it" }
   if name.count(",") >= 2 { return "two or more commas" }
-  if field.visible(name).lower_ascii().contains(" and ") { return `"and" in it` }
+  if matching.visible(name).lower_ascii().contains(" and ") { return `"and" in it` }
   none
 }
 
@@ -56,7 +56,7 @@ fn written_names(authors: Str) -> List<Text> {
   unicode
     .split_where(replace_and(spaced), c => c is ';' | '&')
     .map(part => trim_name(part))
-    .filter(name => not trim_name(field.visible(name)).is_empty())
+    .filter(name => not trim_name(matching.visible(name)).is_empty())
 }
 
 // Puts ";" in place of each " and ", either of whose spaces may be a tab.
@@ -93,12 +93,12 @@ fn trim_ends(name: Str) -> Str { unicode.trim_where(name, c => c == ',' or c.is_
 
 fn person_named(written: Str) -> Person {
   // An unseen character may have shielded a comma or an "et al." at one end.
-  name = without_others(spell(trim_name(field.visible(written))))
+  name = without_others(spell(trim_name(matching.visible(written))))
   (surname, rest) = name.cut(',')
-  given = field.with_plain_i(unicode.nfc(rest else ""))
+  given = matching.with_plain_i(unicode.nfc(rest else ""))
   first = given.char_list().first_where(c => unicode.is_letter(c))
-  letter = if first is some(c) { field.id_key("{c}") } else { "" }
-  Person { surname: field.id_key(surname), letter }
+  letter = if first is some(c) { matching.key("{c}") } else { "" }
+  Person { surname: matching.key(surname), letter }
 }
 
 // A final "ET AL." stays in a spelling, but a name in capitals is still the same person.
