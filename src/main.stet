@@ -5,6 +5,7 @@ import system
 import ./counts
 import ./field { Field }
 import ./manuscript
+import ./name_list
 import ./names { Name }
 import ./picture
 import ./report
@@ -79,7 +80,7 @@ fn read_and_survey(options: Options) -> Survey {
 
 fn read_names(file: cli.File) -> List<Name> {
   text = read_text(file)
-  manuscript.read_authors(text) catch e { fail mistake_in(file, e) }
+  name_list.read(text) catch e { fail mistake_in(file, e) }
 }
 
 fn read_request(options: Options) -> Request? {

@@ -1,4 +1,4 @@
-// Fields and surveys for the other tests to work on.
+// Fields, surveys and pieces of text for the other tests to work on.
 import ./field { Field }
 import ./manuscript
 import ./network { Network }
@@ -118,3 +118,26 @@ pub table Glyph      | text: Str          | plain: Str {
 
 pub fn as_written(glyphs: [Glyph]) -> Text { glyphs.map(glyph => copy glyph.text).join("") }
 pub fn as_counted(glyphs: [Glyph]) -> Text { glyphs.map(glyph => copy glyph.plain).join("") }
+
+pub table LineEnd     | text: Str {
+  lf                  | "\n"
+  cr_lf               | "\r\n"
+  cr                  | "\r"
+  vertical_tab        | "\u{b}"
+  form_feed           | "\u{c}"
+  next_line           | "\u{85}"
+  line_separator      | "\u{2028}"
+  paragraph_separator | "\u{2029}"
+}
+
+pub table Unseen   | text: Str {
+  nothing          | ""
+  soft_hyphen      | "\u{ad}"
+  zero_width_space | "\u{200b}"
+  direction_mark   | "\u{200e}"
+  embedding        | "\u{202a}"
+  word_joiner      | "\u{2060}"
+  byte_order_mark  | "\u{feff}"
+}
+
+pub fn in_quotes(cell: Str) -> Text { "\"{cell.replace(`"`, `""`)}\"" }
