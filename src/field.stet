@@ -3,7 +3,13 @@ import unicode
 import ./matching
 import ./sheet { Mistake }
 
-pub data Paper { id: Text, year: Int, authors: Text = "", title: Text = "" }
+pub data Paper {
+  id: Text,
+  year: Int,
+  authors: Text = "",
+  title: Text = "",
+  line: Int,  // In the papers' file. It's only for reporting a mistake.
+}
 
 // The authors and the title, on one line.
 pub fn Paper.describe(self) -> Text {
@@ -14,7 +20,7 @@ pub fn Paper.describe(self) -> Text {
 // Both ends are positions in a Field's papers.
 pub data Citation { citing: Size, cited: Size }
 
-// Both lists are sorted, so nothing that's worked out from a Field can depend on the order of the
+// Both lists are sorted, so no answer that's worked out from a Field depends on the order of the
 // rows in the files.
 pub type Field {
   pub readonly papers: List<Paper>,        // By year and then by id, the order that settles ties.
@@ -96,7 +102,7 @@ fn read_paper(row: sheet.Row) -> Paper {
   if matching.key(id).is_empty() { fail Mistake { line: row.line, message: "the id is empty" } }
   year = year_text.to_int()
     else fail Mistake { line: row.line, message: "the year \"{year_text}\" isn't a whole number" }
-  Paper { id, year, authors, title }
+  Paper { id, year, authors, title, line: row.line }
 }
 
 // Sets the field's citations to those in this CSV text.

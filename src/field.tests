@@ -15,7 +15,7 @@ test "papers are sorted by year, and then by id whatever its case" {
 
 test "a spreadsheet's export is read as it is" {
   field = read_papers("\u{feff}Title,Notes, Year ,ID\r\n\"Fog, again\",x, 1990 ,a\r\n,,,\r\n\r\n")
-  expect field.papers == [Paper { id: "a", year: 1990, title: "Fog, again" }]
+  expect field.papers == [Paper { id: "a", year: 1990, title: "Fog, again", line: 2 }]
 }
 
 test "a repeated citation counts once, and a paper's citation of itself not at all" {

@@ -62,7 +62,7 @@ fn read_field(options: Options) -> Field {
   citations = read_text(options.citations)
   var supplied = field.read_papers(papers) catch e { fail mistake_in(options.papers, e) }
   if options.reviewers is not none {
-    names.check_papers(papers) catch e { fail mistake_in(options.papers, e) }
+    names.check_papers(supplied.papers) catch e { fail mistake_in(options.papers, e) }
   }
 
   supplied.read_citations(citations) catch e { fail mistake_in(options.citations, e) }

@@ -8,8 +8,7 @@ pub fn read(text: Str) -> List<Name> {
   var found = List<Name>()
   for line in joined_lines(text) {
     listed = list_file.quoted_cell(line.text) else line.text
-    names.check_listed(listed, line.number)
-    found.append(names.split(listed))
+    found.append(names.split_listed(listed, line.number))
   }
 
   found
@@ -19,7 +18,7 @@ pub fn read(text: Str) -> List<Name> {
 fn joined_lines(text: Str) -> List<Line> {
   var joined = List<Line>()
   for line in list_file.lines(text) {
-    if joined.last() is some(last) and names.parts_et_al(last.text, line.text) {
+    if joined.last() is some(last) and names.breaks_et_al(last.text, line.text) {
       joined[joined.size - 1].text.add(" {line.text}")
     } else {
       joined.push(line)

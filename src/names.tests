@@ -13,6 +13,7 @@ test "authors are split at a semicolon, an ampersand and the word and" {
   expect spelled("Anderson, B.;; Sand, M.; Rolland Andre")
     == ["Anderson, B.", "Sand, M.", "Rolland Andre"]
   expect spelled("van\t der Berg\r\nand\u{a0}Lee") == ["van der Berg", "Lee"]
+  expect spelled("and Ng and and Wu and") == ["and Ng", "and Wu and"]
 }
 
 test "a final et al. is dropped, and then spaces and commas at the ends" {
@@ -42,12 +43,14 @@ test "people sort by surname, and then by letter with none first" {
     == ["Abe, Z.", "PARK", "Park, j.", "park, K.", "Park Lee", "Parker"]
 }
 
+fn check_rows(rows: Str) {
+  check_papers(field.read_papers("id,year,authors\n{rows}").papers)
+}
+
 test "a paper's author with three commas is a mistake, on the first line that has one" {
-  check_papers("id,authors\na,\",King, M., Jr., et al., & Lee, K.,\"")
-  check_papers("id,year\na,1")
-  expect check_papers(
-    "id,authors\nz,Abe\n\ny,\"Ng; Park, J., Lee, K.\"\nx,\"a,b,c,d\""
-  ) fails Mistake {
+  check_rows(`a,1,",King, M., Jr., et al., & Lee, K.,"`)
+  check_papers(field.read_papers("id,year\na,1").papers)
+  expect check_rows("z,1,Abe\n\ny,1,\"Ng; Park, J., Lee, K.\"\nx,1,\"a,b,c,d\"") fails Mistake {
     line: 4,
     message: `the name "Park, J., Lee, K." has three or more commas. Put ";" between names`,
   }
@@ -88,7 +91,7 @@ test "the spacing inside et al. never changes a paper's names, wherever it stand
 }
 
 test "in the papers, a name may hold a tab, two commas or AND" {
-  check_papers("id,authors\na,\"Park, J.\tLee, K.\"\nb,Park AND Lee")
+  check_rows("a,1,\"Park, J.\tLee, K.\"\nb,1,Park AND Lee")
   expect spelled("Park, J.\tLee, K.; Park AND Lee") == ["Park, J. Lee, K.", "Park AND Lee"]
 }
 
