@@ -2,7 +2,7 @@
 // back and the heaviest link forward, until it meets a paper that is shown or runs out of links.
 // The strongest branch is the one with the greatest total count.
 import big { Nat }
-import ./main_chain { Candidate, Chain, keep_heavier }
+import ./main_chain { WeightedNode, Chain, keep_heavier }
 import ./network { Network, are_linked, is_link }
 import ./routes { Routes }
 
@@ -69,23 +69,29 @@ fn show(edit is_shown: [Bool], nodes: [Size]) {
   for node in nodes { is_shown[node] = true }
 }
 
-fn heaviest_link_back(routes: Routes, citing: Size) -> Candidate? {
+fn heaviest_link_back(routes: Routes, citing: Size) -> WeightedNode? {
   claim if result is some(best) { is_link(routes.network, best.node, citing) }
 
-  var best: Candidate? = none
+  var best: WeightedNode? = none
   for node in routes.network.nodes[citing].earlier {
-    keep_heavier(routes.network, edit best, Candidate { node, weight: routes.along(node, citing) })
+    keep_heavier(routes.network, edit best, WeightedNode {
+      node,
+      weight: routes.along(node, citing),
+    })
   }
 
   best
 }
 
-fn heaviest_link_forward(routes: Routes, cited: Size) -> Candidate? {
+fn heaviest_link_forward(routes: Routes, cited: Size) -> WeightedNode? {
   claim if result is some(best) { is_link(routes.network, cited, best.node) }
 
-  var best: Candidate? = none
+  var best: WeightedNode? = none
   for node in routes.network.nodes[cited].later {
-    keep_heavier(routes.network, edit best, Candidate { node, weight: routes.along(cited, node) })
+    keep_heavier(routes.network, edit best, WeightedNode {
+      node,
+      weight: routes.along(cited, node),
+    })
   }
 
   best
@@ -94,10 +100,10 @@ fn heaviest_link_forward(routes: Routes, cited: Size) -> Candidate? {
 // Returns the node whose branch has the greatest total, and that total.
 fn strongest_seed(
   routes: Routes,
-  back: [Candidate?],
-  forward: [Candidate?],
+  back: [WeightedNode?],
+  forward: [WeightedNode?],
   is_shown: [Bool],
-) -> Candidate? {
+) -> WeightedNode? {
   claim if result is some(seed) { seed.node < is_shown.size and not is_shown[seed.node] }
 
   // A node that's shown keeps totals of zero, since a branch stops there.
@@ -113,10 +119,10 @@ fn strongest_seed(
     if not is_shown[node] and link is some(step) { ahead[node] = step.weight.add(ahead[step.node]) }
   }
 
-  var best: Candidate? = none
+  var best: WeightedNode? = none
   for node in 0..is_shown.size {
     if is_shown[node] or routes.network.nodes[node].is_isolated() { continue }
-    keep_heavier(routes.network, edit best, Candidate {
+    keep_heavier(routes.network, edit best, WeightedNode {
       node,
       weight: behind[node].add(ahead[node]),
     })
@@ -127,7 +133,7 @@ fn strongest_seed(
 
 // Returns the new nodes that these links lead through from `seed`, and the shown one that ends
 // them.
-fn follow(links: [Candidate?], seed: Size, is_shown: [Bool]) -> (List<Size>, Size?) {
+fn follow(links: [WeightedNode?], seed: Size, is_shown: [Bool]) -> (List<Size>, Size?) {
   claim every at, node in result.0 {
     node < is_shown.size
       and not is_shown[node]
@@ -148,6 +154,6 @@ fn follow(links: [Candidate?], seed: Size, is_shown: [Bool]) -> (List<Size>, Siz
   (passed, none)
 }
 
-spec fn leads(links: [Candidate?], from: Size, to: Size) -> Bool {
+spec fn leads(links: [WeightedNode?], from: Size, to: Size) -> Bool {
   from < links.size and links[from] is some(step) and step.node == to
 }

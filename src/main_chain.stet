@@ -9,7 +9,7 @@ part proofs/main_chain
 // Each node is cited by the next, and `total` adds up the counts of those links.
 pub data Chain { nodes: List<Size>, total: Nat }
 
-pub data Candidate { node: Size, weight: Nat }
+pub data WeightedNode { node: Size, weight: Nat }
 
 pub spec fn total_count(network: Network, nodes: [Size]) -> Int {
   if nodes.size < 2 { return 0 }
@@ -84,7 +84,7 @@ fn best_step(routes: Routes, steps: [Step], from: Size) -> Step {
   require from < steps.size, steps.size == routes.network.nodes.size
   claim is_best_step(routes.network, steps, from, result)
 
-  var best: Candidate? = none
+  var best: WeightedNode? = none
   later = routes.network.nodes[from].later
   for at, node in later {
     invariant if best is some(leader) {
@@ -104,7 +104,7 @@ fn best_step(routes: Routes, steps: [Step], from: Size) -> Step {
     }
 
     weight = routes.along(from, node).add(steps[node].total)
-    keep_heavier(routes.network, edit best, Candidate { node, weight })
+    keep_heavier(routes.network, edit best, WeightedNode { node, weight })
   }
 
   chosen = best else return Step { next: none, total: Nat.zero() }
@@ -115,7 +115,7 @@ fn best_start(network: Network, steps: [Step]) -> Size? {
   require steps.size == network.nodes.size
   claim is_best_start(network, steps, result, steps.size)
 
-  var best: Candidate? = none
+  var best: WeightedNode? = none
   for at, node in network.nodes {
     invariant if best is some(leader) {
       is_best_start(network, steps, leader.node, at) and leader.weight == steps[leader.node].total
@@ -124,7 +124,7 @@ fn best_start(network: Network, steps: [Step]) -> Size? {
     }
 
     if node.starts_routes() {
-      keep_heavier(network, edit best, Candidate { node: at, weight: steps[at].total })
+      keep_heavier(network, edit best, WeightedNode { node: at, weight: steps[at].total })
     }
   }
 
@@ -146,7 +146,7 @@ fn follow(steps: [Step], start: Size) -> List<Size> {
 }
 
 // Makes `candidate` the best if it's heavier, or as heavy and of lower rank.
-pub fn keep_heavier(network: Network, edit best: Candidate?, take candidate: Candidate) {
+pub fn keep_heavier(network: Network, edit best: WeightedNode?, take candidate: WeightedNode) {
   if best is some(leader) {
     order = candidate.weight.compare(leader.weight)
     if order < 0 { return }
