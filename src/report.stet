@@ -138,10 +138,10 @@ fn describe_reviewer(
   career = roster.career(reviewer.person())
   source = match reviewer {
     :shortlisted(_) => "shortlist, {dated(survey, career.last_paper())}"
-    :of_school(candidate, branch) => {
+    :of_school(choice, branch) => {
       school = if branch is some(at) { "Branch {branches.letter(at)}" } else { "main chain" }
-      share = wording.percent(candidate.weight, survey.route_count)
-      "{school}, {share}, {dated(survey, candidate.paper)}"
+      share = wording.percent(choice.weight, survey.route_count)
+      "{school}, {share}, {dated(survey, choice.candidate.paper)}"
     }
   }
 

@@ -3,7 +3,7 @@
 import ./names { Name, Person }
 import ./roster { Roster, share_a_paper }
 import ./routes { Routes }
-import ./school { Candidate, School }
+import ./school { Choice, School }
 import ./survey { Survey }
 
 // Unless the editor chooses a year, people count as active for this long after their last paper.
@@ -18,12 +18,12 @@ pub data Request {
   shortlist: List<Name> = [],
 }
 
-pub type Reviewer = shortlisted(Name) | of_school(candidate: Candidate, branch: Size?)
+pub type Reviewer = shortlisted(Name) | of_school(choice: Choice, branch: Size?)
 
 pub fn Reviewer.person(self) -> read Person {
   match self {
     :shortlisted(name) => name.person
-    :of_school(candidate, _) => candidate.person
+    :of_school(choice, _) => choice.candidate.person
   }
 }
 
@@ -183,9 +183,9 @@ fn take_turns(
     var current = turns.pop_front() else break
 
     // Nobody stops being barred, so a school with nobody to name needs no more turns.
-    candidate = current.take_heaviest(routes, barred) else continue
-    barred.add_all(roster.coauthors(candidate.person))
-    named.push(:of_school(candidate, current.branch))
+    choice = current.take_heaviest(routes, barred) else continue
+    barred.add_all(roster.coauthors(choice.candidate.person))
+    named.push(:of_school(choice, current.branch))
     turns.push_back(current)
   }
 

@@ -155,11 +155,12 @@ test "the reviewers are those of a slow model, whatever the order of the rows" (
   }
 
   for at, (writer, turn, weight, last) in expected {
-    :of_school(candidate, branch) =
+    :of_school(choice, branch) =
       suggested.reviewers[first.size + at] else panic("the rest are from the schools")
+    candidate = choice.candidate
     expect candidate.person == writer.person()
     expect (branch else -1) == turn - 1
-    expect "{candidate.weight}" == "{weight}"
+    expect "{choice.weight}" == "{weight}"
     expect candidate.paper == position(found, last)
     expect suggested.roster.career(candidate.person).spelling
       == writer.spelled_on(case.papers_of(writer).last() else panic("a reviewer has a paper"))

@@ -29,7 +29,7 @@ test "candidates come in the order of their true weights, whatever their estimat
       .sorted()
     for (negated_weight, _, person) in expected {
       taken = each.take_heaviest(found.routes, Set()) else panic("a candidate is left")
-      expect taken.person == person
+      expect taken.candidate.person == person
       expect "{taken.weight}" == "{-negated_weight}"
     }
 
@@ -64,13 +64,14 @@ test "a large team comes in the order of its true weights, whoever is barred" {
   found = survey_of(supplied)
   var school = School.of(none, found, Roster.of(found.field), 0)
   var expected = school.candidates()
-    .map(one => Candidate { ..one, weight: found.routes.through_any(one.stops), is_exact: true })
+    .map(one => Entry { candidate: one, estimate: :weighed(found.routes.through_any(one.stops)) })
   expected.sort_with(is_ahead)
-  barred =
-    Set.of(expected.filter(one => one.person.surname.ends_with("7")).map(one => copy one.person))
-  for candidate in expected {
+  people = expected.map(entry => copy entry.candidate.person)
+  barred = Set.of(people.filter(person => person.surname.ends_with("7")))
+  for Entry { candidate, estimate } in expected {
     if barred.has(candidate.person) { continue }
-    expect school.take_heaviest(found.routes, barred) == candidate
+    expect school.take_heaviest(found.routes, barred)
+      == Choice { candidate, weight: estimate.count() }
   }
 
   expect school.take_heaviest(found.routes, barred) is none
