@@ -36,18 +36,31 @@ pub fn through_each(routes: Routes, sets: [List<Size>]) -> List<Nat> {
   })
 }
 
-// Whether `through_each` should be quicker than a pass for each set. Both are measured roughly, in
-// additions.
+// Rough costs, in additions of two counts. A poor one can cost time, but never changes an answer.
+const packed_addition_cost = 2.0   // Its numbers are up to `bits_per_pass` wide.
+const small_product_cost = 2.0     // It multiplies, and then adds to a sum.
+const bits_per_extra_cost = 256.0  // Long counts take longer to multiply than to add.
+
+// Whether `through_each` should be quicker than a pass for each set.
 pub fn is_worthwhile(routes: Routes, sets: [List<Size>]) -> Bool {
   hubs = hubs_of(sets)
   (low, high) = span(routes, hubs) else return false
-  pass = F64(routes.stretches.ends[low..high + 1].sum(end => routes.network.nodes[end].later.size))
   bits = routes.in_all().bit_length()
-  passes = F64(hubs.size.ceil_div(lanes(bits)))
-  products = F64(hubs.size).powi(3) / 6.0
-    + sets.sum(set => F64(min(set.size, hubs.size - set.size)).powi(2) / 2.0)
-  2.0 * passes * pass + products * (2.0 + F64(bits) / 256.0) < F64(sets.size) * pass
+
+  // A pass has an addition for each link from the first hub to the last.
+  pass = F64(routes.stretches.ends[low..high + 1].sum(end => routes.network.nodes[end].later.size))
+  packed_passes = F64(hubs.size.ceil_div(lanes(bits)))
+
+  // The direct ways take a product for each three hubs. A set then takes one for each pair of its
+  // stops or of the other hubs, whichever are fewer.
+  products = triples(hubs.size) + sets.sum(set => pairs(min(set.size, hubs.size - set.size)))
+  product_cost = small_product_cost + F64(bits) / bits_per_extra_cost
+  packed_addition_cost * packed_passes * pass + products * product_cost < F64(sets.size) * pass
 }
+
+// About how many ways there are to pick two, or three, of so many things.
+fn pairs(count: Int) -> F64 { F64(count).powi(2) / 2.0 }
+fn triples(count: Int) -> F64 { F64(count).powi(3) / 6.0 }
 
 fn hubs_of(sets: [List<Size>]) -> List<Size> {
   var hubs = Set<Size>()
