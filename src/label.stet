@@ -18,7 +18,7 @@ pub data Label { heading: Text, share: Text, notes: List<Note>, is_marked: Bool 
 pub fn Label.of(survey: Survey, node: Size) -> Label {
   claim result.is_marked == any paper in survey.node(node).papers { is_omitted(survey, paper) }
 
-  overlooked = survey.overlooked(node)
+  omitted = survey.omitted_in(node)
   paper = survey.first_paper(node)
   is_group = survey.node(node).is_group()
   heading = if is_group { survey.name(node) } else { byline(paper) }
@@ -27,40 +27,39 @@ pub fn Label.of(survey: Survey, node: Size) -> Label {
     heading: lettering.fit(heading, 90 * (width - share_width) / heading_size),
     share: survey.share(node),
     notes: if is_group {
-      group_notes(survey, node, overlooked)
+      group_notes(survey, node, Set.of(omitted))
     } else {
-      paper_notes(paper, overlooked.size > 0)
+      paper_notes(paper, omitted.size > 0)
     },
-    is_marked: overlooked.size > 0,
+    is_marked: omitted.size > 0,
   }
 }
 
 const note_width = 100 * width / note_size
 
-fn paper_notes(paper: Paper, is_overlooked: Bool) -> List<Note> {
+fn paper_notes(paper: Paper, is_marked: Bool) -> List<Note> {
   var notes = lettering.fit_two_lines(paper.title, note_width).map(text => Note { text })
-  if is_overlooked { notes.push(Note { text: "✗ Not cited", is_warning: true }) }
+  if is_marked { notes.push(Note { text: "✗ Not cited", is_warning: true }) }
   notes
 }
 
-// Names the overlooked papers first.
-fn group_notes(survey: Survey, node: Size, overlooked: [Size]) -> List<Note> {
+// Names the omitted papers first.
+fn group_notes(survey: Survey, node: Size, omitted: Set<Size>) -> List<Note> {
   papers = survey.node(node).papers
-  missed = Set.of(overlooked)
   var notes: List<Note> = [
     Note { text: "Circle of {papers.size.with_commas()} papers, {survey.years(node)}" },
   ]
-  for member in papers.sorted_by(paper => not missed.has(paper)).first_items(named_members) {
+  for member in papers.sorted_by(paper => not omitted.has(paper)).first_items(named_members) {
     name = byline(survey.field.papers[member])
-    is_warning = missed.has(member)
+    is_warning = omitted.has(member)
     notes.push(Note { text: if is_warning { "✗ Not cited: {name}" } else { name }, is_warning })
   }
 
   if papers.size > named_members {
     var text = "and {(papers.size - named_members).with_commas()} more"
-    is_warning = missed.size > named_members
+    is_warning = omitted.size > named_members
     if is_warning {
-      text.add(", {(missed.size - named_members).with_commas()} not cited")
+      text.add(", {(omitted.size - named_members).with_commas()} not cited")
     }
 
     notes.push(Note { text, is_warning })

@@ -21,7 +21,7 @@ test "a paper's label has its authors and title, and a mark unless it's cited" {
     == Label { ..plain, notes: plain.notes + [warning], is_marked: true }
 }
 
-test "a group's label accounts for every paper that's overlooked" {
+test "a group's label accounts for every paper that's omitted" {
   supplied = field_of("a,1 b,2 c,2 d,2 e,2 f,2 g,3", "a>b>c>d>e>f>g>b")
   expect last_label(supplied, "b\nc\nd\ne\nf").notes.map(note => copy note.text)
     == ["Circle of 6 papers, 2–3", "✗ Not cited: g", "b", "c", "d", "and 2 more"]

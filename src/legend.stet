@@ -74,15 +74,15 @@ fn remarks(survey: Survey) -> List<Note> {
   }
 
   submitted = survey.manuscript else return notes
-  missed = survey.omissions().size
-  verdict = if missed == 0 {
+  omitted_count = survey.omitted().size
+  verdict = if omitted_count == 0 {
     "The manuscript cites every prominent paper"
   } else {
-    "✗ The manuscript doesn't cite {missed.with_noun("prominent paper", "prominent papers")}"
+    "✗ The manuscript doesn't cite {omitted_count.with_noun("prominent paper", "prominent papers")}"
   }
 
   meaning = "on the main chain, or on at least {survey.settings.prominent}% of routes"
-  notes.push(Note { text: "{verdict} ({meaning}).", is_warning: missed > 0 })
+  notes.push(Note { text: "{verdict} ({meaning}).", is_warning: omitted_count > 0 })
   if not submitted.outside.is_empty() {
     notes.push(Note {
       text: "{submitted.outside.size.with_commas()} of its references matched no paper in this field.",

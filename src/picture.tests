@@ -16,7 +16,7 @@ test "the SVG shows what the survey found" (sample: Sample, references: List<Pap
   for node in found.routes.network.by_rank() {
     stops = shown.stops.filter(stop => stop.name() == found.name(node))
     expect stops.size <= 1
-    expect stops.any(stop => stop.is_marked) == (found.overlooked(node).size > 0)
+    expect stops.any(stop => stop.is_marked) == (found.omitted_in(node).size > 0)
     expect stops.any(stop => stop.center.x == main_x) == found.main.nodes.has(node)
     for stop in stops {
       expect stop.dots.size == if stop.is_marked { 2 } else { 1 }  // The second is the red ring.

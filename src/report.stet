@@ -17,7 +17,7 @@ pub fn write(survey: Survey, suggestions: Suggestions? = none) -> Text {
   for at in 0..survey.branches.size { sections.push(branch_section(survey, at)) }
   for node, _ in survey.groups { sections.push(group_section(survey, node)) }
   if survey.manuscript is some(submitted) {
-    sections.push(overlooked_section(survey))
+    sections.push(omitted_section(survey))
     if not submitted.outside.is_empty() { sections.push(outside_section(submitted)) }
   }
 
@@ -96,11 +96,11 @@ fn group_section(survey: Survey, node: Size) -> Text {
   line("{survey.name(node)}: {survey.describe(node)}") + unicode.format_table(rows, [])
 }
 
-fn overlooked_section(survey: Survey) -> Text {
+fn omitted_section(survey: Survey) -> Text {
   var rows = List<List<Text>>()
-  for omitted in survey.omissions() {
-    paper = survey.field.papers[omitted]
-    share = survey.share(survey.routes.network.node_of[omitted])
+  for position in survey.omitted() {
+    paper = survey.field.papers[position]
+    share = survey.share(survey.routes.network.node_of[position])
     rows.push(["", share, "{paper.year}", paper.id, paper.describe()])
   }
 
@@ -115,7 +115,7 @@ fn outside_section(submitted: Manuscript) -> Text {
 }
 
 fn reviewers_section(survey: Survey, suggested: Suggestions) -> Text {
-  omitted = Set.of(survey.omissions())
+  omitted = Set.of(survey.omitted())
   var text = line("Suggested reviewers, active since {suggested.active_since}")
   for reviewer in suggested.reviewers {
     text.add(line("  {describe_reviewer(survey, suggested.roster, reviewer, omitted)}"))
@@ -145,8 +145,8 @@ fn describe_reviewer(
     }
   }
 
-  missed = career.papers.count(paper => omitted.has(paper))
-  note = if missed > 0 { ", {missed.with_commas()} not cited" } else { "" }
+  omitted_count = career.papers.count(paper => omitted.has(paper))
+  note = if omitted_count > 0 { ", {omitted_count.with_commas()} not cited" } else { "" }
   "{career.spelling}: {source}{note}"
 }
 

@@ -36,6 +36,7 @@ pub spec fn deserves_citing(survey: Survey, node: Size) -> Bool {
     or 100 * routes_through(network, node) >= survey.settings.prominent * all_routes(network).size
 }
 
+// A paper is omitted if it's prominent, and the manuscript doesn't cite it.
 pub spec fn is_omitted(survey: Survey, paper: Size) -> Bool {
   node = survey.routes.network.node_of.get(paper) else return false
   deserves_citing(survey, node) and survey.manuscript is some(new) and not new.cited.has(paper)
@@ -88,21 +89,9 @@ pub fn Survey.prominent(self) -> List<Size> {
   @routes.network.by_rank().filter(node => @is_prominent(node))
 }
 
-// The node's papers that are prominent, and that the manuscript doesn't cite.
-pub fn Survey.overlooked(self, node: Size) -> List<Size> {
-  // An author is never blamed for leaving out a paper that they cited, or a minor one.
-  claim every paper in result {
-    @node(node).papers.has(paper)
-      and @is_prominent(node)
-      and @manuscript is some(new)
-      and not new.cited.has(paper)
-  }
-
-  // No omission is missed.
-  claim if @manuscript is some(new) and @is_prominent(node) {
-    every paper in @node(node).papers { new.cited.has(paper) or result.has(paper) }
-  }
-
+// The node's omitted papers.
+pub fn Survey.omitted_in(self, node: Size) -> List<Size> {
+  // An author is never blamed for a paper that they cited or a minor one, and no other is let off.
   claim every paper: Size {
     result.has(paper) == (@routes.network.node_of.get(paper) == node and is_omitted(self, paper))
   }
@@ -114,8 +103,8 @@ pub fn Survey.overlooked(self, node: Size) -> List<Size> {
   @node(node).papers.filter(paper => not submitted.cited.has(paper))
 }
 
-// All the prominent papers that the manuscript doesn't cite, by the rank of their nodes.
-pub fn Survey.omissions(self) -> List<Size> {
+// All the omitted papers, by the rank of their nodes.
+pub fn Survey.omitted(self) -> List<Size> {
   claim every paper: Size { result.has(paper) == is_omitted(self, paper) }
   claim has_no_repeats(result)
 
@@ -127,7 +116,7 @@ pub fn Survey.omissions(self) -> List<Size> {
         == (is_omitted(self, paper) and nodes[..at].has(@routes.network.node_of[paper]))
     }
 
-    papers.append(@overlooked(node))
+    papers.append(@omitted_in(node))
   }
 
   papers

@@ -1,26 +1,26 @@
 import ./model { Model }
 import ./samples { PaperNumber, Sample, diamonds, field_of, survey_of }
 
-fn overlooked_ids(field: Field, references: Str?, prominent: Percent) -> List<Text> {
+fn omitted_ids(field: Field, references: Str?, prominent: Percent) -> List<Text> {
   survey = survey_of(field, references, prominent: prominent)
-  survey.omissions().map(paper => copy field.papers[paper].id).sorted()
+  survey.omitted().map(paper => copy field.papers[paper].id).sorted()
 }
 
 test "the main chain is always prominent, and another paper from the given share up" {
-  expect overlooked_ids(diamonds(1), "m0", 50) == ["a0", "b0", "m1"]
-  expect overlooked_ids(diamonds(1), "m0", 51) == ["a0", "m1"]
+  expect omitted_ids(diamonds(1), "m0", 50) == ["a0", "b0", "m1"]
+  expect omitted_ids(diamonds(1), "m0", 51) == ["a0", "m1"]
 }
 
 test "citing one paper of a group doesn't count for the others" {
-  expect overlooked_ids(field_of("a,1 b,2 c,2", "a>b>c>b"), "a\nb", 20) == ["c"]
+  expect omitted_ids(field_of("a,1 b,2 c,2", "a>b>c>b"), "a\nb", 20) == ["c"]
 }
 
-test "an empty list of references overlooks everything, and no manuscript nothing" {
-  expect overlooked_ids(diamonds(1), "", 20).size == 4
-  expect overlooked_ids(diamonds(1), none, 20).is_empty()
+test "an empty list of references omits everything, and no manuscript nothing" {
+  expect omitted_ids(diamonds(1), "", 20).size == 4
+  expect omitted_ids(diamonds(1), none, 20).is_empty()
 }
 
-test "just the prominent papers that aren't cited are overlooked" (
+test "just the prominent papers that aren't cited are omitted" (
   sample: Sample,
   references: List<PaperNumber>,
   percent: Percent,
@@ -38,7 +38,7 @@ test "just the prominent papers that aren't cited are overlooked" (
   }
 
   expected.retain(id => not cited.has(id))
-  expect overlooked_ids(field, cited.join("\n"), percent) == expected.sorted()
+  expect omitted_ids(field, cited.join("\n"), percent) == expected.sorted()
 }
 
 test "a branch's course gives the years of its ends, and says which of them meet another line" {

@@ -92,7 +92,7 @@ test "a paper on no route makes a person active, or gives them a conflict" with 
   })
 }
 
-test "a group's papers belong to its school, and all of a reviewer's omissions are counted"
+test "a group's papers belong to its school, and all of a reviewer's omitted papers are counted"
     with scenarios {
   with_tool(() => {
     listed = """
