@@ -156,7 +156,7 @@ fn conflicts_section(survey: Survey, suggested: Suggestions) -> Text {
     reason = match conflict.reason {
       :is_author => "an author"
       :wrote_with_author(paper) => "wrote {dated(survey, paper)} with an author"
-      :wrote_with_shortlisted(paper, reviewer) => {
+      :wrote_with_reviewer(paper, reviewer) => {
         spelling = suggested.roster.career(reviewer).spelling
         "wrote {dated(survey, paper)} with {spelling}, who is suggested"
       }

@@ -1,7 +1,8 @@
 // Suggests reviewers from the editor's shortlist, and then from each school in turn, leaving out
 // anyone with a conflict.
+import ./conflicts { Barred, Reason, are_apart }
 import ./names { Name, Person }
-import ./roster { Roster, share_a_paper }
+import ./roster { Roster }
 import ./routes { Routes }
 import ./school { Choice, School }
 import ./survey { Survey }
@@ -27,16 +28,10 @@ pub fn Reviewer.person(self) -> read Person {
   }
 }
 
-// Why someone is left out. Each paper is the last of its kind.
-pub type Reason =
-  | is_author
-  | wrote_with_author(paper: Size)
-  | wrote_with_shortlisted(paper: Size, reviewer: Person)
-
 pub data Conflict { name: Name, reason: Reason }
 
-// What became of the people on the shortlist, until there were enough.
-data Sifted { named: List<Name>, passed_over: List<Name> }
+// Who is named from the shortlist, and how many of its names that took.
+data Sifted { named: List<Name>, considered: Size }
 
 pub data Suggestions {
   roster: Roster,
@@ -45,10 +40,6 @@ pub data Suggestions {
   is_short: Bool,             // Whether there are fewer than were asked for.
   conflicts: List<Conflict>,  // Among the candidates and the shortlist, by person.
   outside: List<Name>,        // The authors who are on no paper, which may be typing mistakes.
-}
-
-spec fn are_apart(roster: Roster, a: Person, b: Person) -> Bool {
-  a != b and not share_a_paper(roster, a, b)
 }
 
 spec fn are_all_apart(roster: Roster, named: [Reviewer]) -> Bool {
@@ -106,20 +97,18 @@ pub fn suggest(survey: Survey, request: Request) -> Suggestions {
   }
 
   schools = school.all(survey, roster, active_since)
-  authors = Set.of(request.authors.map(name => name.person))
-  shared = roster.last_shared(authors)
-  var barred = authors.union(Set.of(shared.keys()))
+  var barred = conflicts.of_authors(roster, request.authors)
   sifted = take_shortlist(request, roster, edit barred)
-  conflicts = conflicts_among(schools, sifted, roster, authors, shared)
+  left_out = conflicts_among(schools, request.shortlist[..sifted.considered], roster, barred)
   reviewers = sifted.named.map(name => Reviewer.shortlisted(name))
     + take_turns(schools, survey.routes, roster, barred, request.count - sifted.named.size)
   is_short = reviewers.size < request.count
   outside = on_no_paper(request.authors, roster)
-  Suggestions { roster, active_since, reviewers, is_short, conflicts, outside }
+  Suggestions { roster, active_since, reviewers, is_short, conflicts: left_out, outside }
 }
 
 // Being on the shortlist lifts no bar, and each person taken from it bars their coauthors.
-fn take_shortlist(request: Request, roster: Roster, edit barred: Set<Person>) -> Sifted {
+fn take_shortlist(request: Request, roster: Roster, edit barred: Barred) -> Sifted {
   proved require every person: Person {
     barred.has(person) == not is_free(roster, request.authors, [], person)
   }
@@ -134,7 +123,7 @@ fn take_shortlist(request: Request, roster: Roster, edit barred: Set<Person>) ->
     barred.has(person) == not is_free(roster, request.authors, result.named, person)
   }
 
-  var named = List<Name>(), passed_over = List<Name>(), seen = Set<Person>()
+  var named = List<Name>()
   for at, name in request.shortlist {
     invariant named == admitted(roster, request, at), named.size <= request.count
     invariant every i, each in named { is_free(roster, request.authors, named[..i], each.person) }
@@ -142,24 +131,20 @@ fn take_shortlist(request: Request, roster: Roster, edit barred: Set<Person>) ->
       barred.has(person) == not is_free(roster, request.authors, named, person)
     }
 
-    if named.size == request.count { break }
-    is_new = seen.add(name.person)
-    if not barred.has(name.person) {
-      barred.add_all(roster.coauthors(name.person))
-      named.push(name)
-    } else if is_new {
-      passed_over.push(name)
-    }
+    if named.size == request.count { return Sifted { named, considered: at } }
+    if barred.has(name.person) { continue }
+    conflicts.add_reviewer(edit barred, roster, name.person)
+    named.push(name)
   }
 
-  Sifted { named, passed_over }
+  Sifted { named, considered: request.shortlist.size }
 }
 
 fn take_turns(
   take schools: List<School>,
   routes: Routes,
   roster: Roster,
-  take barred: Set<Person>,
+  take barred: Barred,
   count: Int,
 ) -> List<Reviewer> {
   require count >= 0
@@ -172,7 +157,7 @@ fn take_turns(
   var turns = Deque<School>(), named = List<Reviewer>()
   for each in take schools { turns.push_back(each) }
   while named.size < count {
-    invariant every person in old barred { barred.has(person) }
+    invariant every person, _ in old barred { barred.has(person) }
     invariant every reviewer in named {
       person = reviewer.person()
       reviewer is :of_school(_, _) and not (old barred).has(person) and every other: Person {
@@ -184,7 +169,7 @@ fn take_turns(
 
     // Nobody stops being barred, so a school with nobody to name needs no more turns.
     choice = current.take_heaviest(routes, barred) else continue
-    barred.add_all(roster.coauthors(choice.candidate.person))
+    conflicts.add_reviewer(edit barred, roster, choice.candidate.person)
     named.push(:of_school(choice, current.branch))
     turns.push_back(current)
   }
@@ -192,47 +177,38 @@ fn take_turns(
   named
 }
 
+// The conflicts that the report lists, by person.
 fn conflicts_among(
   schools: [School],
-  sifted: Sifted,
+  shortlist: [Name],
   roster: Roster,
-  authors: Set<Person>,
-  shared: Map<Person, Size>,
+  barred: Barred,
 ) -> List<Conflict> {
-  var conflicts = List<Conflict>()
+  var found = Map<Person, Conflict>()
   for each in schools {
     for candidate in each.candidates() {
       person = candidate.person
-      reason = tie_to_authors(person, authors, shared) else continue
-      name = Name { person, spelling: roster.career(person).spelling }
-      conflicts.push(Conflict { name, reason })
+      some(:conflict(reason)) = barred.get(person) else continue
+
+      // A reviewer's coauthor is only listed if the editor asked for them.
+      if reason is :wrote_with_reviewer(_, _) { continue }
+      found[person] = Conflict {
+        name: Name { person, spelling: roster.career(person).spelling },
+        reason,
+      }
     }
   }
 
-  named = Set.of(sifted.named.map(name => name.person))
-  for Name { person, spelling } in sifted.passed_over {
-    reason = tie_to_authors(person, authors, shared) else tie_to_shortlisted(person, named, roster)
+  for Name { person, spelling } in shortlist {
+    some(:conflict(reason)) = barred.get(person) else continue
+    if found.has(person) { continue }
     name = Name { person, spelling: roster.careers.get(person)?.spelling else spelling }
-    conflicts.push(Conflict { name, reason })
+    found[person] = Conflict { name, reason }
   }
 
-  conflicts.sort_by(conflict => conflict.name.person)
-  conflicts.dedup()
-  conflicts
-}
-
-fn tie_to_authors(person: Person, authors: Set<Person>, shared: Map<Person, Size>) -> Reason? {
-  if authors.has(person) { return :is_author }
-  :wrote_with_author(try shared.get(person))
-}
-
-fn tie_to_shortlisted(person: Person, named: Set<Person>, roster: Roster) -> Reason {
-  for paper in reverse roster.career(person).papers {
-    reviewer = roster.bylines[paper].first_where(other => named.has(other)) else continue
-    return :wrote_with_shortlisted(paper, reviewer)
-  }
-
-  panic("someone with no tie to the authors is only passed over as a reviewer's coauthor")
+  var listed = found.values()
+  listed.sort_by(conflict => conflict.name.person)
+  listed
 }
 
 fn on_no_paper(authors: [Name], roster: Roster) -> List<Name> {

@@ -188,7 +188,7 @@ test "each candidate with a conflict, and each person passed over on the shortli
     } else if is_passed_over {
       number = case.last_shared(writer, first) else panic("there's no other reason")
       [other] = case.byline(number).filter(each => each != writer) else panic("it has two authors")
-      reason = Reason.wrote_with_shortlisted(position(found, number), other.person())
+      reason = Reason.wrote_with_reviewer(position(found, number), other.person())
       expected.push((writer.person(), reason))
     }
   }

@@ -81,21 +81,19 @@ pub fn Roster.career(self, person: Person) -> read Career {
   @careers.get(person) else panic("the person is on a paper")
 }
 
-// Everyone who is on a paper with this person, and the person too, even if they're on no paper.
-pub fn Roster.coauthors(self, person: Person) -> Set<Person> {
-  claim every other: Person {
-    result.has(other) == (other == person or share_a_paper(self, person, other))
-  }
+// Everyone who is on a paper that this person is on, with the last such paper.
+pub fn Roster.coauthors(self, person: Person) -> Map<Person, Size> {
+  claim every other: Person { result.has(other) == share_a_paper(self, person, other) }
 
-  var found = Set.of([person])
+  var found = Map<Person, Size>()
   career = @careers.get(person) else return found
   papers = career.papers
   for at, paper in papers {
     invariant every other: Person {
-      found.has(other) == (other == person or any i in 0..at { is_on(@bylines, other, papers[i]) })
+      found.has(other) == any i in 0..at { is_on(@bylines, other, papers[i]) }
     }
 
-    found.extend(@bylines[paper])
+    for other in @bylines[paper] { found[other] = paper }
   }
 
   prove every paper in papers {

@@ -19,12 +19,13 @@ test "a person has each of their papers once, and the first spelling on the last
 }
 
 test "a person's coauthors are those on any of their papers, and not theirs in turn" {
-  expect sample_roster().coauthors(people("Park, J.")[0])
-    == Set.of(people("Park, J.; Lee; Ng; Park"))
+  found = sample_roster().coauthors(people("Park, J.")[0])
+  expect found.size == 4
+  expect people("Park, J.; Lee; Ng; Park").map(person => found.get(person) else -1) == [2, 0, 2, 1]
 }
 
-test "someone who is on no paper has no coauthor but themselves" {
-  expect sample_roster().coauthors(people("Young")[0]) == Set.of(people("Young"))
+test "someone who is on no paper has no coauthors" {
+  expect sample_roster().coauthors(people("Young")[0]).is_empty()
 }
 
 test "each coauthor of an author has the last paper that they share with one" {

@@ -2,6 +2,7 @@
 // An exact weight can take a pass over the whole field, so each candidate waits with an estimate
 // that's never too low, and is only weighed on reaching the front.
 import big { Nat }
+import ./conflicts { Barred }
 import ./hubs
 import ./names { Person }
 import ./roster { Roster }
@@ -116,7 +117,7 @@ pub fn School.candidates(self) -> List<read Candidate> {
 }
 
 // Takes the heaviest candidate who isn't barred, and drops those who were passed over.
-pub fn School.take_heaviest(edit self, routes: Routes, barred: Set<Person>) -> Choice? {
+pub fn School.take_heaviest(edit self, routes: Routes, barred: Barred) -> Choice? {
   claim if result is some(choice) { not barred.has(choice.candidate.person) }
 
   loop {
@@ -136,7 +137,7 @@ fn School.weigh_and_put_back(edit self, take candidate: Candidate, routes: Route
 // A large team's members are each on nearly every route, so their bounds don't tell them apart.
 // Where it's quicker, this counts by the hubs for all who could still be the heaviest, so that only
 // the first needs to be weighed.
-fn School.try_hubs_if_due(edit self, routes: Routes, barred: Set<Person>) {
+fn School.try_hubs_if_due(edit self, routes: Routes, barred: Barred) {
   // Asking whether it's quicker takes time too, so that waits until the number weighed has doubled.
   if @weights.size < @try_hubs_at { return }
   @try_hubs_at = 2 * @weights.size
@@ -156,7 +157,7 @@ fn School.try_hubs_if_due(edit self, routes: Routes, barred: Set<Person>) {
 }
 
 // The different stops of those who are ahead of everyone who has been weighed, unless barred.
-fn rival_stops(entries: [Entry], barred: Set<Person>) -> List<List<Size>> {
+fn rival_stops(entries: [Entry], barred: Barred) -> List<List<Size>> {
   var leader: Size? = none
   for at, entry in entries {
     if entry.estimate is not :weighed(_) or barred.has(entry.candidate.person) { continue }

@@ -28,12 +28,12 @@ test "candidates come in the order of their true weights, whatever their estimat
       .map(one => (-listed.through_any(one.stops), -one.last_year, one.person))
       .sorted()
     for (negated_weight, _, person) in expected {
-      taken = each.take_heaviest(found.routes, Set()) else panic("a candidate is left")
+      taken = each.take_heaviest(found.routes, Map()) else panic("a candidate is left")
       expect taken.candidate.person == person
       expect "{taken.weight}" == "{-negated_weight}"
     }
 
-    expect each.take_heaviest(found.routes, Set()) is none
+    expect each.take_heaviest(found.routes, Map()) is none
   }
 }
 
@@ -67,7 +67,8 @@ test "a large team comes in the order of its true weights, whoever is barred" {
     .map(one => Entry { candidate: one, estimate: :weighed(found.routes.through_any(one.stops)) })
   expected.sort_with(is_ahead)
   people = expected.map(entry => copy entry.candidate.person)
-  barred = Set.of(people.filter(person => person.surname.ends_with("7")))
+  sevens = people.filter(person => person.surname.ends_with("7"))
+  barred = Map.of(sevens, person => (copy person, conflicts.Bar.already_named))
   for Entry { candidate, estimate } in expected {
     if barred.has(candidate.person) { continue }
     expect school.take_heaviest(found.routes, barred)
