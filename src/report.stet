@@ -131,23 +131,19 @@ fn describe_reviewer(
   reviewer: Reviewer,
   omitted: Set<Size>,
 ) -> Text {
-  if reviewer is :shortlisted(name) and not roster.careers.has(name.person) {
-    return "{name.spelling}: shortlist, on no paper"
-  }
-
-  career = roster.career(reviewer.person())
-  source = match reviewer {
-    :shortlisted(_) => "shortlist, {dated(survey, career.last_paper())}"
-    :of_school(choice, branch) => {
+  name = reviewer.name
+  career = roster.careers.get(name.person) else return "{name.spelling}: shortlist, on no paper"
+  source = match reviewer.source {
+    :shortlist => "shortlist, {dated(survey, career.last_paper())}"
+    :school(branch, weight, paper) => {
       school = if branch is some(at) { "Branch {branches.letter(at)}" } else { "main chain" }
-      share = wording.percent(choice.weight, survey.route_count)
-      "{school}, {share}, {dated(survey, choice.candidate.paper)}"
+      "{school}, {wording.percent(weight, survey.route_count)}, {dated(survey, paper)}"
     }
   }
 
   omitted_count = career.papers.count(paper => omitted.has(paper))
   note = if omitted_count > 0 { ", {omitted_count.with_commas()} not cited" } else { "" }
-  "{career.spelling}: {source}{note}"
+  "{name.spelling}: {source}{note}"
 }
 
 fn conflicts_section(survey: Survey, suggested: Suggestions) -> Text {
@@ -157,7 +153,7 @@ fn conflicts_section(survey: Survey, suggested: Suggestions) -> Text {
       :is_author => "an author"
       :wrote_with_author(paper) => "wrote {dated(survey, paper)} with an author"
       :wrote_with_reviewer(paper, reviewer) => {
-        spelling = suggested.roster.career(reviewer).spelling
+        spelling = suggested.roster.name(reviewer).spelling
         "wrote {dated(survey, paper)} with {spelling}, who is suggested"
       }
     }

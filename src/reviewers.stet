@@ -1,5 +1,6 @@
 // Suggests reviewers from the editor's shortlist, and then from each school in turn, leaving out
 // anyone with a conflict.
+import big { Nat }
 import ./conflicts { Barred, Reason, are_apart }
 import ./names { Name, Person }
 import ./roster { Roster }
@@ -19,15 +20,11 @@ pub data Request {
   shortlist: List<Name> = [],
 }
 
-pub type Reviewer = shortlisted(Name) | of_school(choice: Choice, branch: Size?)
+// `branch` is none for the main chain, and `paper` is the reviewer's last in that school.
+pub type Source = shortlist | school(branch: Size?, weight: Nat, paper: Size)
 
-pub fn Reviewer.person(self) -> read Person {
-  match self {
-    :shortlisted(name) => name.person
-    :of_school(choice, _) => choice.candidate.person
-  }
-}
-
+// In these two, the name is spelled as it's to be printed.
+pub data Reviewer { name: Name, source: Source }
 pub data Conflict { name: Name, reason: Reason }
 
 // Who is named from the shortlist, and how many of its names that took.
@@ -44,7 +41,9 @@ pub data Suggestions {
 
 spec fn are_all_apart(roster: Roster, named: [Reviewer]) -> Bool {
   every j in 0..named.size {
-    every i in 0..j { are_apart(roster, named[i].person(), named[j].person()) }
+    every i in 0..j {
+      are_apart(roster, named[i].name.person, named[j].name.person)
+    }
   }
 }
 
@@ -70,7 +69,9 @@ pub fn suggest(survey: Survey, request: Request) -> Suggestions {
 
   // Nobody suggested is an author of the manuscript or shares a paper with one.
   claim every reviewer in result.reviewers {
-    every author in request.authors { are_apart(result.roster, reviewer.person(), author.person) }
+    every author in request.authors {
+      are_apart(result.roster, reviewer.name.person, author.person)
+    }
   }
 
   // No two suggested share a paper, and nobody is suggested twice.
@@ -82,9 +83,9 @@ pub fn suggest(survey: Survey, request: Request) -> Suggestions {
   claim first.size <= result.reviewers.size
   claim every at, reviewer in result.reviewers {
     if at < first.size {
-      reviewer is :shortlisted(name) and name == first[at]
+      reviewer.source is :shortlist and reviewer.name == result.roster.respell(first[at])
     } else {
-      reviewer is :of_school(_, _)
+      reviewer.source is :school(_, _, _)
     }
   }
 
@@ -100,7 +101,7 @@ pub fn suggest(survey: Survey, request: Request) -> Suggestions {
   var barred = conflicts.of_authors(roster, request.authors)
   sifted = take_shortlist(request, roster, edit barred)
   left_out = conflicts_among(schools, request.shortlist[..sifted.considered], roster, barred)
-  reviewers = sifted.named.map(name => Reviewer.shortlisted(name))
+  reviewers = sifted.named.map(name => Reviewer { name: roster.respell(name), source: :shortlist })
     + take_turns(schools, survey.routes, roster, barred, request.count - sifted.named.size)
   is_short = reviewers.size < request.count
   outside = on_no_paper(request.authors, roster)
@@ -150,8 +151,8 @@ fn take_turns(
   require count >= 0
   claim result.size <= count, are_all_apart(roster, result)
   claim every reviewer in result {
-    person = reviewer.person()
-    reviewer is :of_school(_, _) and not (old barred).has(person)
+    person = reviewer.name.person
+    reviewer.source is :school(_, _, _) and not (old barred).has(person)
   }
 
   var turns = Deque<School>(), named = List<Reviewer>()
@@ -159,8 +160,8 @@ fn take_turns(
   while named.size < count {
     invariant every person, _ in old barred { barred.has(person) }
     invariant every reviewer in named {
-      person = reviewer.person()
-      reviewer is :of_school(_, _) and not (old barred).has(person) and every other: Person {
+      person = reviewer.name.person
+      reviewer.source is :school(_, _, _) and not (old barred).has(person) and every other: Person {
         if not are_apart(roster, person, other) { barred.has(other) }
       }
     }
@@ -168,9 +169,10 @@ fn take_turns(
     var current = turns.pop_front() else break
 
     // Nobody stops being barred, so a school with nobody to name needs no more turns.
-    choice = current.take_heaviest(routes, barred) else continue
-    conflicts.add_reviewer(edit barred, roster, choice.candidate.person)
-    named.push(:of_school(choice, current.branch))
+    Choice { candidate, weight } = current.take_heaviest(routes, barred) else continue
+    conflicts.add_reviewer(edit barred, roster, candidate.person)
+    source = Source.school(current.branch, weight, candidate.paper)
+    named.push(Reviewer { name: roster.name(candidate.person), source })
     turns.push_back(current)
   }
 
@@ -192,18 +194,14 @@ fn conflicts_among(
 
       // A reviewer's coauthor is only listed if the editor asked for them.
       if reason is :wrote_with_reviewer(_, _) { continue }
-      found[person] = Conflict {
-        name: Name { person, spelling: roster.career(person).spelling },
-        reason,
-      }
+      found[person] = Conflict { name: roster.name(person), reason }
     }
   }
 
-  for Name { person, spelling } in shortlist {
-    some(:conflict(reason)) = barred.get(person) else continue
-    if found.has(person) { continue }
-    name = Name { person, spelling: roster.careers.get(person)?.spelling else spelling }
-    found[person] = Conflict { name, reason }
+  for name in shortlist {
+    some(:conflict(reason)) = barred.get(name.person) else continue
+    if found.has(name.person) { continue }
+    found[name.person] = Conflict { name: roster.respell(name), reason }
   }
 
   var listed = found.values()

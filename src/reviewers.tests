@@ -74,6 +74,17 @@ fn Case.papers_of(self, writer: Writer) -> List<Int> {
     .sorted_by(number => (@sample.years[number], number))
 }
 
+// As on their last paper, or else as in the shortlist.
+fn Case.name_of(self, writer: Writer) -> Name {
+  spelling = if @papers_of(writer).last() is some(last) {
+    writer.spelled_on(last)
+  } else {
+    writer.plain
+  }
+
+  Name { person: writer.person(), spelling }
+}
+
 fn Case.last_year(self, writer: Writer) -> Int {
   @sample.years[@papers_of(writer).last() else panic("a candidate has a paper")]
 }
@@ -151,19 +162,17 @@ test "the reviewers are those of a slow model, whatever the order of the rows" (
   expect suggested.reviewers.size == first.size + expected.size
   expect suggested.is_short == (first.size + expected.size < case.count)
   for at, writer in first {
-    expect suggested.reviewers[at] is :shortlisted(name) and name.person == writer.person()
+    reviewer = suggested.reviewers[at]
+    expect reviewer.source is :shortlist and reviewer.name == case.name_of(writer)
   }
 
   for at, (writer, turn, weight, last) in expected {
-    :of_school(choice, branch) =
-      suggested.reviewers[first.size + at] else panic("the rest are from the schools")
-    candidate = choice.candidate
-    expect candidate.person == writer.person()
+    reviewer = suggested.reviewers[first.size + at]
+    :school(branch, count, paper) = reviewer.source else panic("the rest are from the schools")
+    expect reviewer.name == case.name_of(writer)
     expect (branch else -1) == turn - 1
-    expect "{choice.weight}" == "{weight}"
-    expect candidate.paper == position(found, last)
-    expect suggested.roster.career(candidate.person).spelling
-      == writer.spelled_on(case.papers_of(writer).last() else panic("a reviewer has a paper"))
+    expect "{count}" == "{weight}"
+    expect paper == position(found, last)
   }
 }
 

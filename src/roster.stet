@@ -1,6 +1,6 @@
 // Who wrote each of a field's papers, and which papers each person wrote.
 import ./field { Field }
-import ./names { Person }
+import ./names { Name, Person }
 
 pub data Career {
   spelling: Text,      // As on the last paper.
@@ -79,6 +79,18 @@ pub fn Roster.of(field: Field) -> Roster {
 
 pub fn Roster.career(self, person: Person) -> read Career {
   @careers.get(person) else panic("the person is on a paper")
+}
+
+// The name of someone who is on a paper.
+pub fn Roster.name(self, person: Person) -> Name {
+  Name { person, spelling: @career(person).spelling }
+}
+
+// Someone whom the editor listed is spelled as in the papers, unless they're on none.
+pub fn Roster.respell(self, listed: Name) -> Name {
+  claim result.person == listed.person
+
+  if @careers.has(listed.person) { @name(listed.person) } else { listed }
 }
 
 // Everyone who is on a paper that this person is on, with the last such paper.
