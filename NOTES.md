@@ -65,7 +65,8 @@ README.md defines the terms that are used here, and gives the other rules.
   Commas and tabs that are dropped from a name's ends don't count, and nor do tabs around the "and"
   between two names. An authors file with no names is refused, but a shortlist may have none.
 - In names, any run of spaces or line breaks is one space, also around "and". Spaces and commas after
-  "et al." don't stop it from being final. A name with nothing visible is empty.
+  "et al." don't stop it from being final. In small letters it's dropped even from the end of a longer
+  word, so "Bonnet al." is Bonn. A name with nothing visible is empty.
 - A name's letter is the first letter of any alphabet after its comma, with its accent. Other
   characters before it are passed over.
 - Any kind of line break ends a line of the authors file or the shortlist, even inside quotes, unless

@@ -58,7 +58,8 @@ fn clean(name: Str) -> Cleaned? {
   Cleaned { written, plain: seen }
 }
 
-// Drops a final "et al." that's in small letters, and the spaces and commas at both ends.
+// Drops a final "et al." that's in small letters, whatever is before it, and the spaces and commas
+// at both ends.
 fn trim_name(name: Str) -> Str {
   bare = unicode.trim_where(name, is_padding)
   found = final_et_al(bare) else return bare

@@ -40,10 +40,13 @@ pub fn suggestions(options: Str, others: Str = "") -> Text {
 const fog_papers: [u8] = embed "../../example/papers.csv"
 const fog_citations: [u8] = embed "../../example/citations.csv"
 const fog_references: [u8] = embed "../../example/references.txt"
+const fog_authors: [u8] = embed "../../example/authors.txt"
+const fog_shortlist: [u8] = embed "../../example/shortlist.txt"
 
 pub fn write_fog_field() {
   write_file("papers", fog_papers)
   write_file("cites", fog_citations)
   write_file("refs", fog_references)
-  write_file("authors", "Nair\nYoung, T.\n")
+  write_file("authors", fog_authors)
+  write_file("short", fog_shortlist)
 }

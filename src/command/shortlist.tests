@@ -23,6 +23,29 @@ fn write_small_field(shortlist: Str) {
   write_file("short", shortlist)
 }
 
+test "the example for reviewers is as README.md shows it" with scenarios {
+  with_tool(() => {
+    write_fog_field()
+    ending = """
+      Suggested reviewers, active since 2005
+        Sung: shortlist, sung22 (2022), 1 not cited
+        Álvarez: main chain, 95%, alvar25 (2025)
+        Rao: Branch A, 30%, silva05 (2005)
+        Kowalski: Branch D, 9%, kowal15 (2015)
+
+      Left out for a conflict
+        Adeyemi: wrote adey15 (2015) with an author
+        Nair: an author
+
+      Authors that aren't among the papers
+        Young, T.
+
+      """
+    options = "--reviewers 4 --shortlist short --active-since 2005"
+    expect suggestions(options, "--references refs") == ending
+  })
+}
+
 test "the shortlist comes first, even with someone who is on no paper" with scenarios {
   with_tool(() => {
     write_fog_field()

@@ -1,0 +1,2 @@
+Nair
+Young, T.

@@ -1,0 +1,2 @@
+Sung
+Adeyemi
