@@ -108,6 +108,7 @@ pub fn Roster.coauthors(self, person: Person) -> Map<Person, Size> {
     for other in @bylines[paper] { found[other] = paper }
   }
 
+  // The person is on each paper of their career, so everyone found shares one with them.
   prove every paper in papers {
     has_written(@careers, person, paper) and is_on(@bylines, person, paper)
   }
