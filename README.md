@@ -215,5 +215,6 @@ Names are all that the program knows of people, so check each suggestion yoursel
   Lee", with the letter L. Neither `；` nor a line break within a paper's cell separates names, and in
   the papers, nor does a tab or "AND".
 - **"et al." needs its period.** "Park et al" isn't Park. "PARK ET AL." is, though it's printed whole,
-  and a comma before its "ET" counts as one of the name's. In `Lee; ET AL.`, it's taken for a person.
+  and a comma before its "ET" or a tab after it counts as one of the name's. In `Lee; ET AL.`, it's
+  taken for a person.
 - **" and " always separates people,** so "Food and Water Council" is two.

@@ -97,3 +97,10 @@ test "a tab or an and is a mistake just where it's left inside a name" {
     each("Park, J. Kim", "王伟；李娜", "AND, M.", "Metin AND", "ANDERSON SAND", "Park et al. Lab")
   expect read("\t,{name.replace("et ", "et\t")},\t,").map(each => copy each.spelling) == [name]
 }
+
+test "a tab inside ET AL. in capitals is left in the name" {
+  expect read("Park ET\tAL.") fails sheet.Mistake {
+    line: 1,
+    message: `the name "Park ET AL." has a tab in it. Put ";" between names`,
+  }
+}

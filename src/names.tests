@@ -14,6 +14,7 @@ test "authors are split at a semicolon, an ampersand and the word and" {
     == ["Anderson, B.", "Sand, M.", "Rolland Andre"]
   expect spelled("van\t der Berg\r\nand\u{a0}Lee") == ["van der Berg", "Lee"]
   expect spelled("and Ng and and Wu and") == ["and Ng", "and Wu and"]
+  expect spelled("de andrade") == ["de andrade"]
 }
 
 test "a final et al. is dropped, and then spaces and commas at the ends" {
